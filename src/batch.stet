@@ -1,0 +1,64 @@
+// The readings that one command adds, parsed from lines of `SERIES TIME VALUE`.
+import time
+import ./readings { Reading }
+
+// This allows for a robot whose clock is set to the wrong time zone.
+const max_time_ahead = 24h
+
+// What a batch holds for one series, oldest first.
+pub type Arrivals { pub readonly readings: List<Reading> }
+  claim @readings.size > 0
+  claim every i in 1..@readings.size { @readings[i - 1].time < @readings[i].time }
+
+pub fn Arrivals.first_time(self) -> Moment { @readings[0].time }
+pub fn Arrivals.last_time(self) -> Moment { @readings[@readings.size - 1].time }
+
+fn Arrivals.push(edit self, reading: Reading) {
+  if reading.time <= @last_time() { fail LineError.out_of_order }
+  @readings.push(reading)
+}
+
+pub fn Arrivals.encode(self) -> List<u8> {
+  var cells = List<u8>()
+  for reading in @readings { reading.encode_to(edit cells) }
+  cells
+}
+
+pub type Batch { pub readonly by_series: Map<Text, Arrivals> }
+
+pub table LineError | message: Str {
+  not_utf8          | "it isn't UTF-8"
+  wrong_fields      | "expected SERIES TIME VALUE"
+  bad_name          | "the series' name has a control character"
+  bad_time          | "expected a time such as 2026-03-01T06:30:00Z"
+  bad_value         | "expected a number as the value"
+  in_future         | "the time is more than a day in the future"
+  out_of_order      | "the time isn't after that of the series' previous line"
+}
+
+pub fn Batch.new() -> Batch { Batch { by_series: Map() } }
+
+pub fn Batch.add(edit self, name: Str, reading: Reading) {
+  if edit @by_series.get(name) is some(arrivals) {
+    arrivals.push(reading)
+  } else {
+    @by_series[name] = Arrivals { readings: [reading] }
+  }
+}
+
+pub fn Batch.add_line(edit self, line: [u8], now: Moment) {
+  text = line.utf8() else fail LineError.not_utf8
+  if text.is_blank() { return }
+  [name, time_text, value_text] = text.words().list() else fail LineError.wrong_fields
+  if name.chars.any(c => c.is_unsafe_to_print()) { fail LineError.bad_name }
+  taken_at = time.parse(time_text) else fail LineError.bad_time
+  if taken_at > now + max_time_ahead { fail LineError.in_future }
+  value = value_text.to_float() else fail LineError.bad_value
+  @add(name, Reading { time: taken_at, value })
+}
+
+pub fn Batch.reading_count(self) -> Int {
+  var count = 0
+  for _, arrivals in @by_series { count += arrivals.readings.size }
+  count
+}

@@ -1,0 +1,47 @@
+fn parse(lines: [Str]) -> Batch {
+  now = time.parse("2026-03-01T00:00:00Z") else panic("a valid time")
+  var batch = Batch.new()
+  for line in lines { batch.add_line(line, now) }
+  batch
+}
+
+fn lines_of(batch: Batch, name: Str) -> List<Text> {
+  batch.by_series[name].readings.map(reading => "{reading}")
+}
+
+test "lines are grouped by series, and times become UTC" {
+  batch = parse([
+    "bella 2026-01-01T06:00:00Z 11.50",
+    "",
+    "  daisy\t2026-01-01T05:00:00.25Z  -3 ",
+    "bella 2026-01-01T19:00:00+01:00 9",
+  ])
+  expect batch.reading_count() == 3
+  expect lines_of(batch, "bella") == ["2026-01-01T06:00:00Z 11.5", "2026-01-01T18:00:00Z 9"]
+  expect lines_of(batch, "daisy") == ["2026-01-01T05:00:00.25Z -3"]
+}
+
+test "each kind of bad line is refused" {
+  expect parse(["bella 2026-01-01T06:00:00Z"]) fails LineError.wrong_fields
+  expect parse(["bella 2026-01-01T06:00:00Z 1 2"]) fails LineError.wrong_fields
+  expect parse(["bel\u{1b}la 2026-01-01T06:00:00Z 1"]) fails LineError.bad_name
+  expect parse(["bella 2026-02-30T06:00:00Z 1"]) fails LineError.bad_time
+  expect parse([
+    "bella 2026-01-01T06:00:00Z {each("x", "nan", "inf", "1e999")}",
+  ]) fails LineError.bad_value
+
+  var batch = Batch.new()
+  expect batch.add_line([0xff], Moment.epoch()) fails LineError.not_utf8
+}
+
+test "a time may be a day ahead and no more" {
+  expect parse(["bella 2026-03-02T00:00:00Z 1"]) succeeds
+  expect parse(["bella 2026-03-02T00:00:01Z 1"]) fails LineError.in_future
+}
+
+test "a series' times have to rise" {
+  expect parse([
+    "bella 2026-01-01T06:00:00Z 1",
+    "bella 2026-01-01T0{each(5, 6)}:00:00Z 2",
+  ]) fails LineError.out_of_order
+}

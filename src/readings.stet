@@ -1,0 +1,27 @@
+// A reading, and its two forms: a line of text outside the store, and a cell of bytes inside it.
+import time
+
+pub const cell_bytes = 16
+
+pub data Reading { time: Moment, value: F64 }
+
+pub Reading is Shown {
+  fn text(self) -> Text { "{time.Timestamp.of(@time)} {@value}" }
+}
+
+pub fn Reading.encode_to(self, edit out: List<u8>) {
+  claim out.size == old out.size + cell_bytes
+
+  out.put_le64(u64.wrap(@time.micros()))
+  out.put_le64(@value.bits())
+}
+
+// Returns none if the cell doesn't hold a time that a reading can have.
+pub fn decode(cell: [u8]) -> Reading? {
+  require cell.size == cell_bytes
+
+  Reading {
+    time: try Moment.checked_from_micros(Int.wrap(cell.load_le64(0))),
+    value: F64.from_bits(cell.load_le64(8)),
+  }
+}

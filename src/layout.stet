@@ -1,0 +1,122 @@
+// Where one series' readings are in the file. Positions and sizes count cells, and a cell holds one
+// reading.
+import bytes { Bytes }
+
+pub const page_cells = 256
+pub const slot_cells = 32  // A shared page is divided into slots, one for each small series.
+
+// The limit keeps an offset in bytes within what a file can have.
+pub type Cells = Int where 0 <= it <= 1 << 56
+
+pub data Span { start: Cells, size: Cells } where size > 0
+
+pub fn Span.end(self) -> Int { @start + @size }
+
+// Room that belongs to one series: either a slot or whole pages. It fills from its start.
+pub data Run { start: Cells, size: Cells, used: Cells }
+  where 0 < used <= size,
+    size == slot_cells and start % slot_cells == 0
+      or size % page_cells == 0 and start % page_cells == 0
+
+pub fn Run.is_slot(self) -> Bool { @size == slot_cells }
+pub fn Run.span(self) -> Span { Span { start: @start, size: @size } }
+pub fn Run.used_span(self) -> Span { Span { start: @start, size: @used } }
+
+// Where a series gets the room for some new readings.
+pub type Placement =
+  | fits             // Its last run has enough.
+  | extend(Cells)    // Its last run takes in this many of the cells that follow it.
+  | start_run(Span)  // It fills its last run, if it has one, and goes on here.
+  | relocate(Span)   // It's copied here, and gives up all of its runs.
+
+// The writing that an append needs: the readings in `source`, and then the new ones, go to
+// `target`.
+pub data Transfer { source: List<Span>, target: List<Span> }
+
+pub type Layout { pub readonly runs: List<Run> = [] }
+pub Layout is Bytes
+
+pub spec fn cells_of(spans: [Span]) -> [Int] {
+  spans.flat_map(span => range_list(span.start, span.start + span.size))
+}
+
+// The cell of each of the series' readings, oldest first.
+pub spec fn Layout.cells(self) -> [Int] {
+  @runs.flat_map(run => range_list(run.start, run.start + run.used))
+}
+
+pub fn Layout.new() -> Layout { Layout {} }
+
+pub fn Layout.count(self) -> Int { @runs.sum(run => run.used) }
+
+// Returns how many more readings fit in the last run.
+pub fn Layout.room(self) -> Cells {
+  if @runs.last() is some(run) { run.size - run.used } else { 0 }
+}
+
+// Returns what to read, in order, to get the whole series.
+pub fn Layout.used_spans(self) -> List<Span> {
+  claim cells_of(result) == @cells()
+
+  @runs.map(run => run.used_span())
+}
+
+pub fn Layout.append(edit self, count: Cells, placement: Placement) -> Transfer {
+  require count > 0
+
+  // The old readings stay in their cells, or else all of them are copied, in order. Either way,
+  // the series ends with the cells that are written, and has room for exactly the new readings.
+  claim if placement is :relocate(_) {
+    cells_of(result.source) == (old self).cells() and @cells() == cells_of(result.target)
+  } else {
+    result.source.is_empty() and @cells() == (old self).cells() + cells_of(result.target)
+  }
+
+  claim @cells().size == (old self).cells().size + count
+  claim @runs.size == match placement {
+    :fits | :extend(_) => old @runs.size
+    :start_run(_) => old @runs.size + 1
+    :relocate(_) => 1
+  }
+
+  match placement {
+    :fits => Transfer { source: [], target: [@fill(count)] }
+    :extend(size) => {
+      @runs[@runs.size - 1].size += size
+      Transfer { source: [], target: [@fill(count)] }
+    }
+    :start_run(span) => {
+      room = @room()
+      var target = List<Span>()
+      if room > 0 { target.push(@fill(room)) }
+      target.push(@push_run(span, count - room))
+      Transfer { source: [], target }
+    }
+    :relocate(span) => {
+      source = @used_spans()
+      total = @count() + count
+      @runs.clear()
+      Transfer { source, target: [@push_run(span, total)] }
+    }
+  }
+}
+
+fn Layout.fill(edit self, count: Cells) -> Span {
+  require 0 < count <= @room()
+  claim result.size == count and @runs.size == old @runs.size
+  claim @cells() == (old self).cells() + cells_of([result])
+
+  edit run = @runs[@runs.size - 1]
+  filled = Span { start: run.start + run.used, size: count }
+  run.used += count
+  filled
+}
+
+fn Layout.push_run(edit self, span: Span, used: Cells) -> Span {
+  claim result.size == used and @runs.size == old @runs.size + 1
+  claim @cells() == (old self).cells() + cells_of([result])
+
+  run = Run { start: span.start, size: span.size, used }
+  @runs.push(run)
+  run.used_span()
+}

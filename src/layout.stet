@@ -49,6 +49,8 @@ pub fn Layout.new() -> Layout { Layout {} }
 
 pub fn Layout.count(self) -> Int { @runs.sum(run => run.used) }
 
+pub fn Layout.is_shared(self) -> Bool { @runs.last() is some(run) and run.is_slot() }
+
 // Returns how many more readings fit in the last run.
 pub fn Layout.room(self) -> Cells {
   if @runs.last() is some(run) { run.size - run.used } else { 0 }

@@ -68,10 +68,10 @@ pub fn Space.tail_start(self) -> Int {
 
 // Takes pages from the start of a gap.
 pub fn Space.take_pages(edit self, span: Span) {
-  require span.size <= @gap_at(span.start)
   claim @end == old @end
 
   size = @gaps.remove(span.start)
+  if size < span.size { panic("only free pages are taken") }
   @gaps.add(span.end(), size - span.size)
 }
 

@@ -1,0 +1,149 @@
+import ./layout { Span, page_cells }
+import ./readings { Reading, cell_bytes }
+
+// A catalog, with a file in memory and a plain list of what each series should hold.
+type Farm {
+  catalog: Catalog,
+  file: List<u8> = [],
+  expected: Map<Text, List<u8>> = Map(),
+  now: Moment = Moment.epoch(),
+}
+
+fn Farm.new(max_runs: Positive) -> Farm {
+  Farm { catalog: Catalog.new(Settings { max_runs, reserve_days: 180 }) }
+}
+
+fn read_spans(file: [u8], spans: [Span]) -> List<u8> {
+  var cells = List<u8>()
+  for span in spans {
+    cells.extend(file[span.start * cell_bytes..span.end() * cell_bytes])
+  }
+
+  cells
+}
+
+fn Farm.expect_readable_by(self, catalog: Catalog, expected: Map<Text, List<u8>>) {
+  expect catalog.series.size == expected.size
+  for name, cells in expected {
+    one = catalog.series[name]
+    expect read_spans(@file, one.layout.used_spans()) == cells
+    expect one.checksum == crc.crc32(0, cells)
+    expect one.layout.runs.size <= catalog.settings.max_runs
+  }
+}
+
+// Adds a batch whose readings are spread evenly over some days. Once its writes are done, the old
+// catalog has to read the old histories, as it would after a kill, and the new one the new.
+fn Farm.add(edit self, days: Int, counts: [(Str, Int)]) -> Plan {
+  catalog_before = copy @catalog
+  expected_before = copy @expected
+  var batch = Batch.new()
+  for (name, count) in counts {
+    for i in 1..=count {
+      reading = Reading { time: @now + 24h * days * i / count, value: F64(name[0]) }
+      batch.add(name, reading)
+      reading.encode_to(edit @expected.get_or_insert(name, []))
+    }
+  }
+
+  @now += 24h * days
+  plan = @catalog.add(batch)
+  @file.grow_to(@catalog.end * cell_bytes, 0)
+  for step in plan.steps {
+    cells = read_spans(@file, step.transfer.source) + step.cells
+    var at = 0
+    for span in step.transfer.target {
+      size = span.size * cell_bytes
+      @file[span.start * cell_bytes..span.end() * cell_bytes].copy_from(cells[at..at + size])
+      at += size
+    }
+
+    expect at == cells.size
+  }
+
+  @expect_readable_by(catalog_before, expected_before)
+  @expect_readable_by(@catalog, @expected)
+  plan
+}
+
+// Returns the first page and the number of pages of each run.
+fn Farm.pages_of(self, name: Str) -> List<(Int, Int)> {
+  @catalog.series[name].layout.runs.map(run => (run.start / page_cells, run.size / page_cells))
+}
+
+test "eight small series share a page, and a ninth starts another" {
+  var farm = Farm.new(4)
+  for name in ["a", "b", "c", "d", "e", "f", "g", "h"] { _ = farm.add(1, [(name, 3)]) }
+  expect farm.catalog.end == page_cells
+  _ = farm.add(1, [("i", 3)])
+  expect farm.catalog.end == 2 * page_cells
+}
+
+test "of two series of one size, the faster gets the longer run" {
+  var farm = Farm.new(4)
+  _ = farm.add(1000, [("slow", 1000)])
+  _ = farm.add(200, [("fast", 1000)])
+  expect farm.pages_of("slow") == [(0, 5)]  // 1,000 readings and 180 more
+  expect farm.pages_of("fast") == [(5, 8)]  // 1,000 readings and 900 more
+}
+
+test "a full series extends at the end of the file, starts a run if it's blocked, and then moves" {
+  var farm = Farm.new(2)
+  _ = farm.add(200, [("a", 100)])
+  _ = farm.add(400, [("a", 200)])
+  expect farm.pages_of("a") == [(0, 2)]
+
+  _ = farm.add(1, [("b", 100)])
+  _ = farm.add(600, [("a", 300), ("c", 100)])
+  expect farm.pages_of("a") == [(0, 2), (3, 1)]
+
+  _ = farm.add(600, [("a", 300)])
+  expect farm.pages_of("a") == [(5, 4)]
+}
+
+test "pages that a series has left are used by the next batch, and not by the same one" {
+  var farm = Farm.new(1)
+  _ = farm.add(200, [("a", 100), ("b", 100)])
+  _ = farm.add(400, [("a", 200), ("c", 100)])
+  expect farm.pages_of("a") == [(2, 2)] and farm.pages_of("c") == [(4, 1)]
+  _ = farm.add(200, [("d", 100)])
+  expect farm.pages_of("d") == [(0, 1)]
+}
+
+test "a late reading refuses the whole batch" {
+  var farm = Farm.new(4), batch = Batch.new()
+  _ = farm.add(1, [("a", 1)])
+  batch.add("b", Reading { time: farm.now, value: 1.0 })
+  batch.add("a", Reading { time: farm.now - each(0s, 1h), value: 1.0 })
+  expect farm.catalog.add(batch) fails Late { name: "a", .. }
+  expect not farm.catalog.series.has("b")
+}
+
+// These are on either side of a slot and a page.
+table Amount | count: Int {
+  nothing    | 0
+  one        | 1
+  few        | 7
+  slot       | 32
+  over_slot  | 33
+  page       | 256
+  over_page  | 257
+}
+
+table Wait | days: Int {
+  day      | 1
+  month    | 30
+  year     | 365
+}
+
+data Visit { wait: Wait, amounts: [Amount; 4] }
+type Visits = List<Visit> where it.size <= 24
+type RunLimit = Int where 1 <= it <= 3
+
+test "every series reads back, before and after each batch" (max_runs: RunLimit, visits: Visits) {
+  var farm = Farm.new(max_runs)
+  names = ["a", "b", "c", "d"]
+  for visit in visits {
+    _ = farm.add(visit.wait.days, List.filled_by(4, i => (names[i], visit.amounts[i].count)))
+  }
+}

@@ -1,0 +1,71 @@
+// The file of pages. It has only cells: the catalog says whose they are.
+import io
+import ./catalog { Step }
+import ./layout { Cells, Span }
+import ./readings { cell_bytes }
+
+const chunk_cells = 1 << 16  // A megabyte is copied or cleared at a time.
+
+// What the catalog points to isn't all in the file.
+pub data TooShort {}
+
+pub data Fetched { cells: List<u8> = [], jumps: Int = 0 }
+
+fn read_span(file: io.File, span: Span) -> List<u8> {
+  file.read_exact(span.start * cell_bytes, span.size * cell_bytes) else fail TooShort {}
+}
+
+// A jump is a read that doesn't begin where the one before it ended.
+pub fn fetch(file: io.File, spans: [Span]) -> Fetched {
+  var fetched = Fetched {}
+  for i, span in spans {
+    if i > 0 and span.start != spans[i - 1].end() { fetched.jumps += 1 }
+    fetched.cells.append(read_span(file, span))
+  }
+
+  fetched
+}
+
+// Takes the file from its committed size to a new one.
+//
+// Whatever is past the committed size was left by a batch that failed. It's cut off and not just
+// written over, since a block whose first sync failed may never take another write. New pages are
+// filled with zeros, as a hole would reserve nothing on the disk and be filled in pieces later.
+pub fn prepare(file: io.File, committed: Cells, end: Cells) {
+  size = file.size()
+  if size < committed * cell_bytes { fail TooShort {} }
+  if size > committed * cell_bytes { file.resize(committed * cell_bytes) }
+
+  zeros = List.filled(min(end - committed, chunk_cells) * cell_bytes, u8(0))
+  for at in committed..end by chunk_cells {
+    file.write_at(at * cell_bytes, zeros.first_items((end - at) * cell_bytes))
+  }
+}
+
+// Copies the readings that move, and writes the new ones after them.
+pub fn write(file: io.File, step: Step) {
+  var target = Target { spans: step.transfer.target }
+  for span in step.transfer.source {
+    for start in span.start..span.end() by chunk_cells {
+      chunk = Span { start, size: min(span.end() - start, chunk_cells) }
+      target.write(file, read_span(file, chunk))
+    }
+  }
+
+  target.write(file, step.cells)
+}
+
+// Spans that are filled one after another. `filled` counts the cells written to the first.
+type Target { spans: [Span], filled: Int = 0 }
+
+fn Target.write(edit self, file: io.File, cells: [u8]) {
+  var rest = cells
+  while not rest.is_empty() {
+    span = @spans[0]
+    piece = rest.first_items((span.size - @filled) * cell_bytes)
+    file.write_at((span.start + @filled) * cell_bytes, piece)
+    rest = rest[piece.size..]
+    @filled += piece.size / cell_bytes
+    if @filled == span.size { (@spans, @filled) = (@spans[1..], 0) }
+  }
+}

@@ -1,0 +1,35 @@
+import time
+import server/scenarios { CommandResult, run_command }
+
+// A series' readings are numbered from 0, and there are three a day. Each value is unique to its
+// series and its number, so a reading in the wrong place is noticed.
+fn reading(name: Str, number: Int) -> Text {
+  taken_at = Moment.from_seconds(1_577_836_800) + 8h * number  // from the start of 2020
+  "{time.Timestamp.of(taken_at)} {Int(name[0]) * 1_000_000 + number}\n"
+}
+
+// Returns the input that adds these readings.
+pub fn lines(name: Str, from: Int, to: Int) -> Text {
+  var text = ""
+  for number in from..to { text.add("{name} {reading(name, number)}") }
+  text
+}
+
+// Returns what `read` prints for a series' first readings.
+pub fn history(name: Str, count: Int) -> Text {
+  var text = ""
+  for number in 0..count { text.add(reading(name, number)) }
+  text
+}
+
+pub fn succeed(arguments: Str, input: Str = "") -> CommandResult {
+  outcome = run_command(arguments, input: input)
+  expect outcome.exit_code == 0
+  outcome
+}
+
+pub fn add_lines(input: Str) { _ = succeed("add db", input) }
+
+pub fn failure(exit_code: Int, message: Str) -> CommandResult {
+  CommandResult { exit_code, stderr: "histories: {message}\n" }
+}

@@ -1,0 +1,96 @@
+// A store is a folder with two files: `pages` has the readings, and `catalog` says where they are.
+//
+// A batch only writes to cells in which the saved catalog has no reading. It syncs them, and then
+// replaces the catalog in one rename. So wherever it's killed, there's nothing to recover.
+import bytes
+import crc
+import io
+import ./batch { Batch }
+import ./catalog { Catalog, Plan, Settings }
+import ./pages { Fetched }
+
+const magic = "histories 1\n"
+
+pub type StoreError =
+  | missing
+  | already_exists
+  | no_such_series(Text)
+  | damaged_catalog
+  | damaged_series(Text)
+  | unconfirmed(io.Error)  // Saving the catalog failed, perhaps after it had been replaced.
+
+fn pages_path(folder: Path) -> Path { "{folder}/pages" }
+fn catalog_path(folder: Path) -> Path { "{folder}/catalog" }
+
+fn load_catalog(folder: Path) -> Catalog {
+  saved = io.read(catalog_path(folder)) catch io.Error { reason: :missing, .. } {
+    fail StoreError.missing
+  }
+
+  decode_catalog(saved) else fail StoreError.damaged_catalog
+}
+
+fn decode_catalog(saved: [u8]) -> Catalog? {
+  checked = try saved.strip_prefix(magic)
+  checksum = try checked.le32(0)
+  if crc.crc32(0, checked[4..]) != checksum { return none }
+  bytes.try_decode<Catalog>(checked[4..])
+}
+
+fn save_catalog(folder: Path, catalog: Catalog) {
+  body = bytes.encode(catalog)
+  io.save(catalog_path(folder), concat([magic, crc.crc32(0, body).le_bytes(), body]))
+}
+
+fn lock(folder: Path, shared: Bool) -> io.Lock {
+  io.lock("{folder}/", shared: shared) catch io.Error { reason: :missing, .. } {
+    fail StoreError.missing
+  }
+}
+
+pub fn create(folder: Path, settings: Settings) {
+  io.make_folders(folder)
+  _lock = lock(folder, shared: false)
+  if io.exists(catalog_path(folder)) { fail StoreError.already_exists }
+
+  // Pages without a catalog may be all that's left of a store, and the first batch would cut them
+  // off. An empty file is just from a `create` that was killed.
+  if io.open_to_write(pages_path(folder)).size() > 0 { fail StoreError.already_exists }
+  save_catalog(folder, Catalog.new(settings))
+}
+
+pub fn add(folder: Path, batch: Batch) -> Plan {
+  _lock = lock(folder, shared: false)
+  var catalog = load_catalog(folder)
+
+  // The last batch may have been killed just after its rename. That has to be durable before the
+  // pages that it freed are reused, or a power cut could bring back a catalog that points to them.
+  io.sync(folder)
+
+  committed = catalog.end
+  plan = catalog.add(batch)
+  file = io.open_to_write(pages_path(folder), create: false)
+  pages.prepare(file, committed, catalog.end)
+  for step in plan.steps { pages.write(file, step) }
+  file.sync()
+  save_catalog(folder, catalog) catch e { fail StoreError.unconfirmed(e) }
+  plan
+}
+
+// A store that's open for reading. No batch is added until this is dropped.
+pub type Snapshot { pub readonly catalog: Catalog, file: io.File, lock: io.Lock }
+
+pub fn open(folder: Path) -> Snapshot {
+  held = lock(folder, shared: true)
+  Snapshot { catalog: load_catalog(folder), file: io.open(pages_path(folder)), lock: held }
+}
+
+pub fn Snapshot.read(self, name: Str) -> Fetched {
+  series = @catalog.series.get(name) else fail StoreError.no_such_series(name)
+  fetched = pages.fetch(@file, series.layout.used_spans()) catch pages.TooShort(_) {
+    fail StoreError.damaged_series(name)
+  }
+
+  if crc.crc32(0, fetched.cells) != series.checksum { fail StoreError.damaged_series(name) }
+  fetched
+}

@@ -6,12 +6,11 @@ type Farm {
   catalog: Catalog,
   file: List<u8> = [],
   expected: Map<Text, List<u8>> = Map(),
+  last_fed: Map<Text, Moment> = Map(),
   now: Moment = Moment.epoch(),
 }
 
-fn Farm.new(max_runs: Positive) -> Farm {
-  Farm { catalog: Catalog.new(Settings { max_runs, reserve_days: 180 }) }
-}
+fn Farm.new(max_runs: Positive) -> Farm { Farm { catalog: Catalog.new(Settings { max_runs }) } }
 
 fn read_spans(file: [u8], spans: [Span]) -> List<u8> {
   var cells = List<u8>()
@@ -32,6 +31,19 @@ fn Farm.expect_readable_by(self, catalog: Catalog, expected: Map<Text, List<u8>>
   }
 }
 
+// A series that's waiting for its next reading keeps its room for 30 days. After that it has less
+// than a page to spare whenever the file grows.
+fn Farm.expect_fair_reclaiming(self, before: Catalog) {
+  for name, was in before.series {
+    held = @catalog.series[name].layout.runs.sum(run => run.size)
+    silence = @now - @last_fed[name]
+    if 0s < silence < 720h { expect held == was.layout.runs.sum(run => run.size) }
+    if silence >= 720h and @catalog.end > before.end {
+      expect held - @expected[name].size / cell_bytes < page_cells
+    }
+  }
+}
+
 // Adds a batch whose readings are spread evenly over some days. Once its writes are done, the old
 // catalog has to read the old histories, as it would after a kill, and the new one the new.
 fn Farm.add(edit self, days: Int, counts: [(Str, Int)]) -> Plan {
@@ -43,6 +55,7 @@ fn Farm.add(edit self, days: Int, counts: [(Str, Int)]) -> Plan {
       reading = Reading { time: @now + 24h * days * i / count, value: F64(name[0]) }
       batch.add(name, reading)
       reading.encode_to(edit @expected.get_or_insert(name, []))
+      @last_fed[name] = reading.time
     }
   }
 
@@ -63,6 +76,7 @@ fn Farm.add(edit self, days: Int, counts: [(Str, Int)]) -> Plan {
 
   @expect_readable_by(catalog_before, expected_before)
   @expect_readable_by(@catalog, @expected)
+  @expect_fair_reclaiming(catalog_before)
   plan
 }
 
@@ -82,9 +96,11 @@ test "eight small series share a page, and a ninth starts another" {
 test "of two series of one size, the faster gets the longer run" {
   var farm = Farm.new(4)
   _ = farm.add(1000, [("slow", 1000)])
-  _ = farm.add(200, [("fast", 1000)])
   expect farm.pages_of("slow") == [(0, 5)]  // 1,000 readings and 180 more
-  expect farm.pages_of("fast") == [(5, 8)]  // 1,000 readings and 900 more
+
+  farm = Farm.new(4)
+  _ = farm.add(200, [("fast", 1000)])
+  expect farm.pages_of("fast") == [(0, 8)]  // 1,000 readings and 900 more
 }
 
 test "a full series extends at the end of the file, starts a run if it's blocked, and then moves" {
@@ -108,6 +124,60 @@ test "pages that a series has left are used by the next batch, and not by the sa
   expect farm.pages_of("a") == [(2, 2)] and farm.pages_of("c") == [(4, 1)]
   _ = farm.add(200, [("d", 100)])
   expect farm.pages_of("d") == [(0, 1)]
+}
+
+// "a" has 600 readings on pages 0 to 2, and pages 3 and 4 in reserve.
+fn farm_with_reservation() -> Farm {
+  var farm = Farm.new(4)
+  _ = farm.add(100, [("a", 600)])
+  expect farm.pages_of("a") == [(0, 5)]
+  farm
+}
+
+test "an idle series' reservation is used in place of a longer file" {
+  var farm = farm_with_reservation()
+  expect farm.add(30, [("b", 200)]).reclaimed == 2 * page_cells
+  expect farm.pages_of("a") == [(0, 3)] and farm.pages_of("b") == [(3, 2)]
+  expect farm.catalog.end == 5 * page_cells
+}
+
+test "a series keeps its reservation until it's idle" {
+  var farm = farm_with_reservation()
+  expect farm.add(29, [("b", 200)]).reclaimed == 0
+  expect farm.pages_of("a") == [(0, 5)] and farm.pages_of("b") == [(5, 2)]
+}
+
+test "an idle series keeps its reservation while nobody needs room" {
+  var farm = farm_with_reservation()
+  _ = farm.add(1, [("b", 1)])
+  expect farm.add(365, [("b", 1), ("c", 1)]).reclaimed == 0
+}
+
+test "a series that wakes up in the batch that needs room keeps its reservation" {
+  var farm = farm_with_reservation()
+  expect farm.add(365, [("b", 200), ("a", 1)]).reclaimed == 0
+}
+
+test "a series that has lost its reservation grows again" {
+  var farm = farm_with_reservation()
+  _ = farm.add(30, [("b", 200)])
+  _ = farm.add(365, [("a", 300), ("b", 1)])
+  expect farm.pages_of("a") == [(0, 3), (5, 2)]
+}
+
+test "a series that's being filled with old readings isn't idle" {
+  var farm = Farm.new(4)
+  _ = farm.add(1000, [("live", 1)])
+  var batch = Batch.new()
+  for name in ["old", "older"] {
+    for i in 0..600 {
+      batch.add(name, Reading { time: Moment.epoch() + 1h * i, value: 0.0 })
+    }
+  }
+
+  _ = farm.catalog.add(batch)
+  expect not farm.catalog.series["old"].is_idle(farm.catalog.clock, farm.catalog.settings)
+  expect farm.catalog.series["old"].layout.reserved() == 2 * page_cells
 }
 
 test "a late reading refuses the whole batch" {

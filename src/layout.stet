@@ -34,6 +34,9 @@ pub type Placement =
 pub data Transfer { source: List<Span>, target: List<Span> }
 
 pub type Layout { pub readonly runs: List<Run> = [] }
+  // Only the last run has room.
+  claim every i in 0..@runs.size - 1 { @runs[i].used == @runs[i].size }
+
 pub Layout is Bytes
 
 pub spec fn cells_of(spans: [Span]) -> [Int] {
@@ -54,6 +57,30 @@ pub fn Layout.is_shared(self) -> Bool { @runs.last() is some(run) and run.is_slo
 // Returns how many more readings fit in the last run.
 pub fn Layout.room(self) -> Cells {
   if @runs.last() is some(run) { run.size - run.used } else { 0 }
+}
+
+// Is there a whole page, in any of its runs, that holds no reading?
+pub spec fn Layout.has_empty_page(self) -> Bool {
+  any run in @runs { run.size - run.used >= page_cells }
+}
+
+// Returns the size of the reservation: the pages at the end that hold no reading yet.
+pub fn Layout.reserved(self) -> Cells {
+  claim (result > 0) == @has_empty_page()
+
+  @room() - @room() % page_cells
+}
+
+// Gives up the reservation, and returns where it was.
+pub fn Layout.trim(edit self) -> Span? {
+  claim not @has_empty_page()
+  claim @cells() == (old self).cells() and @runs.size == old @runs.size
+
+  size = @reserved()
+  if size == 0 { return none }
+  edit run = @runs[@runs.size - 1]
+  run.size -= size
+  Span { start: run.start + run.size, size }
 }
 
 // Returns what to read, in order, to get the whole series.
@@ -105,7 +132,7 @@ pub fn Layout.append(edit self, count: Cells, placement: Placement) -> Transfer 
 
 fn Layout.fill(edit self, count: Cells) -> Span {
   require 0 < count <= @room()
-  claim result.size == count and @runs.size == old @runs.size
+  claim result.size == count and @runs.size == old @runs.size and @room() == old @room() - count
   claim @cells() == (old self).cells() + cells_of([result])
 
   edit run = @runs[@runs.size - 1]
@@ -115,6 +142,7 @@ fn Layout.fill(edit self, count: Cells) -> Span {
 }
 
 fn Layout.push_run(edit self, span: Span, used: Cells) -> Span {
+  require @room() == 0
   claim result.size == used and @runs.size == old @runs.size + 1
   claim @cells() == (old self).cells() + cells_of([result])
 

@@ -4,21 +4,16 @@ import io
 import system
 import time
 import ./batch { Batch, LineError }
-import ./catalog { Late, Positive, Settings }
+import ./catalog { Late, Settings }
 import ./pages
 import ./readings { cell_bytes }
 import ./store { StoreError }
 
 // Keeps many growing series, each in a few contiguous runs of pages.
 type Command =
-  | init(store: cli.File, Init)                  // make an empty store
+  | init(store: cli.File, Settings)              // make an empty store
   | add(store: cli.File, file: cli.FileOrDash?)  // add lines of SERIES TIME VALUE, all or none
   | read(store: cli.File, series: Text)          // print a series, and report its jumps
-
-data Init {
-  max_runs: Positive = 4,        // the most runs that one series may occupy
-  reserve_days: Positive = 180,  // reserve room for this many days at a series' recent pace
-}
 
 Command is cli.Cli
 
@@ -65,10 +60,7 @@ fn read(folder: Path, name: Str) {
 
 fn run(command: Command) {
   match command {
-    :init(folder, options) => store.create(folder.path(), Settings {
-      max_runs: options.max_runs,
-      reserve_days: options.reserve_days,
-    })
+    :init(folder, settings) => store.create(folder.path(), settings)
     :add(folder, file) => add(folder.path(), file?.path())
     :read(folder, name) => read(folder.path(), name)
   }

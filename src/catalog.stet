@@ -79,6 +79,10 @@ pub data Late { name: Text, last: Moment }
 pub fn Catalog.new(settings: Settings) -> Catalog { Catalog { settings } }
 
 pub fn Catalog.runs(self) -> List<Run> {
+  claim every _, one in @series {
+    every run in one.layout.runs { result.has(run) }
+  }
+
   var runs = List<Run>()
   for _, one in @series { runs.extend(one.layout.runs) }
   runs

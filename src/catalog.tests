@@ -1,3 +1,4 @@
+import ./audit
 import ./layout { Span, page_cells }
 import ./readings { Reading, cell_bytes }
 
@@ -61,6 +62,7 @@ fn Farm.add(edit self, days: Int, counts: [(Str, Int)]) -> Plan {
 
   @now += 24h * days
   plan = @catalog.add(batch)
+  expect audit.is_safe_to_write(plan, catalog_before) and audit.is_sound(@catalog)
   @file.grow_to(@catalog.end * cell_bytes, 0)
   for step in plan.steps {
     cells = read_spans(@file, step.transfer.source) + step.cells

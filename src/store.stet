@@ -5,6 +5,7 @@
 import bytes
 import crc
 import io
+import ./audit
 import ./batch { Batch }
 import ./catalog { Catalog, Plan, Settings }
 import ./pages { Fetched }
@@ -34,7 +35,8 @@ fn decode_catalog(saved: [u8]) -> Catalog? {
   checked = try saved.strip_prefix(magic)
   checksum = try checked.le32(0)
   if crc.crc32(0, checked[4..]) != checksum { return none }
-  bytes.try_decode<Catalog>(checked[4..])
+  catalog = try bytes.try_decode<Catalog>(checked[4..])
+  if audit.is_sound(catalog) { catalog } else { none }
 }
 
 fn save_catalog(folder: Path, catalog: Catalog) {
@@ -61,20 +63,39 @@ pub fn create(folder: Path, settings: Settings) {
 
 pub fn add(folder: Path, batch: Batch) -> Plan {
   _lock = lock(folder, shared: false)
-  var catalog = load_catalog(folder)
+  saved = load_catalog(folder)
 
   // The last batch may have been killed just after its rename. That has to be durable before the
   // pages that it freed are reused, or a power cut could bring back a catalog that points to them.
   io.sync(folder)
 
-  committed = catalog.end
-  plan = catalog.add(batch)
+  var next = copy saved
+  plan = next.add(batch)
+  commit(folder, saved, next, plan)
+  plan
+}
+
+fn commit(folder: Path, saved: Catalog, next: Catalog, plan: Plan) {
+  // No write lands on a reading that the saved catalog points to.
+  claim before pages.write(_, step) { audit.spares_readings(step, saved) }
+
+  // The pointers are switched only once every copy has been made, and then synced.
+  claim before io.File.sync(_) {
+    pages.write.calls.size == plan.steps.size and pages.write never failed
+  }
+
+  claim before save_catalog(_, _) { io.File.sync returned _ }
+  claim if succeeds { save_catalog returned _ }
+
+  if not (audit.is_safe_to_write(plan, saved) and audit.is_sound(next)) {
+    panic("a batch was placed on top of other readings, so none of it was written")
+  }
+
   file = io.open_to_write(pages_path(folder), create: false)
-  pages.prepare(file, committed, catalog.end)
+  pages.prepare(file, saved.end, next.end)
   for step in plan.steps { pages.write(file, step) }
   file.sync()
-  save_catalog(folder, catalog) catch e { fail StoreError.unconfirmed(e) }
-  plan
+  save_catalog(folder, next) catch e { fail StoreError.unconfirmed(e) }
 }
 
 // A store that's open for reading. No batch is added until this is dropped.

@@ -1,0 +1,61 @@
+// Checks on the allocator's work, which share none of its code. They run before each batch is
+// written, so a bug in placing readings stops the program and leaves the store as it was.
+import ./catalog { Catalog, Plan, Step }
+import ./layout { Run, Span, page_cells }
+
+spec fn are_apart(a: Span, b: Span) -> Bool {
+  a.start + a.size <= b.start or b.start + b.size <= a.start
+}
+
+spec fn none_overlap(spans: [Span]) -> Bool {
+  every i in 0..spans.size {
+    every j in 0..i { are_apart(spans[j], spans[i]) }
+  }
+}
+
+fn are_disjoint(spans: [Span]) -> Bool {
+  claim result == none_overlap(spans)
+
+  in_order = spans.sorted_by(span => span.start)
+  var end = 0
+  for i, span in in_order {
+    invariant none_overlap(in_order[..i])
+    invariant every j in 0..i { in_order[j].start + in_order[j].size <= end }
+    invariant end == if i == 0 { 0 } else { in_order[i - 1].start + in_order[i - 1].size }
+
+    if span.start < end { return false }
+    end = span.end()
+  }
+
+  true
+}
+
+// Is the file a whole number of pages, with every run inside it and no cell in two runs?
+pub fn is_sound(catalog: Catalog) -> Bool {
+  spans = catalog.runs().map(run => run.span())
+  catalog.end % page_cells == 0
+    and spans.all(span => span.end() <= catalog.end)
+    and are_disjoint(spans)
+}
+
+// Does this step write only to cells in which the catalog has no reading?
+pub spec fn spares_readings(step: Step, catalog: Catalog) -> Bool {
+  every target in step.transfer.target {
+    every _, series in catalog.series {
+      every run in series.layout.runs {
+        target.start + target.size <= run.start or run.start + run.used <= target.start
+      }
+    }
+  }
+}
+
+// Would `saved` still read back as it does now, however many of the plan's writes were done?
+pub fn is_safe_to_write(plan: Plan, saved: Catalog) -> Bool {
+  claim if result {
+    every step in plan.steps { spares_readings(step, saved) }
+  }
+
+  held = saved.runs().map(run => run.used_span())
+  written = plan.steps.flat_map(step => copy step.transfer.target)
+  are_disjoint(held + written)
+}

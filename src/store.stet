@@ -53,7 +53,10 @@ fn lock(folder: Path, shared: Bool) -> io.Lock {
 pub fn create(folder: Path, settings: Settings) {
   io.make_folders(folder)
   _lock = lock(folder, shared: false)
-  if io.exists(catalog_path(folder)) { fail StoreError.already_exists }
+  if io.exists(catalog_path(folder)) {
+    io.sync(folder)  // The run that made it may have stopped before its name was durable.
+    fail StoreError.already_exists
+  }
 
   // Pages without a catalog may be all that's left of a store, and the first batch would cut them
   // off. An empty file is just from a `create` that was killed.
@@ -62,11 +65,12 @@ pub fn create(folder: Path, settings: Settings) {
 }
 
 pub fn add(folder: Path, batch: Batch) -> Plan {
-  _lock = lock(folder, shared: false)
-  saved = load_catalog(folder)
-
   // The last batch may have been killed just after its rename. That has to be durable before the
   // pages that it freed are reused, or a power cut could bring back a catalog that points to them.
+  claim before commit(_, _, _, _) { io.sync returned _ }
+
+  _lock = lock(folder, shared: false)
+  saved = load_catalog(folder)
   io.sync(folder)
 
   var next = copy saved

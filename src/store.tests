@@ -1,0 +1,119 @@
+// Kills, power cuts, failing disks and commands that run side by side, through the real main.
+import tasks
+import server/scenarios { check_all_or_nothing, check_concurrent, power_loss, run_command }
+import ./helpers { add_lines, history, lines, succeed }
+import ./main
+
+const reads: List<Text> = ["read db a", "read db b", "read db c"]
+
+// Each change is made by its last batch. A batch lists the readings of a, b and c that it ends at.
+table Change     | max_runs: Int | batches: List<(Int, Int, Int)> {
+  first_slots    | 2             | [(3, 3, 0)]
+  fits           | 2             | [(3, 3, 0), (6, 6, 3)]
+  leaves_slot    | 2             | [(30, 30, 0), (40, 31, 3)]
+  extends        | 2             | [(3, 100, 0), (4, 300, 0)]
+  starts_run     | 2             | [(100, 100, 0), (300, 101, 0)]
+  moves          | 2             | [(100, 100, 0), (300, 300, 0), (600, 301, 100)]
+  reuses_vacated | 1             | [(100, 100, 0), (300, 101, 0), (301, 102, 100)]
+}
+
+fn input_for(from: (Int, Int, Int), to: (Int, Int, Int)) -> Text {
+  lines("a", from.0, to.0) + lines("b", from.1, to.1) + lines("c", from.2, to.2)
+}
+
+test "whatever fails, a batch is stored whole or not at all" with scenarios {
+  change = each(Change.all)
+  scenarios.run(main.main, autostart: false, () => {
+    _ = succeed("init db --max-runs {change.max_runs} --reserve-days 1")
+    var at = (0, 0, 0)
+    for i, next in change.batches {
+      input = input_for(at, next)
+      at = next
+      if i < change.batches.size - 1 {
+        add_lines(input)
+      } else {
+        check_all_or_nothing("add db", input: input, reads: reads)
+      }
+    }
+  })
+}
+
+test "whatever fails, a batch that takes an idle reservation is stored whole or not at all"
+    with scenarios {
+  scenarios.run(main.main, autostart: false, () => {
+    _ = succeed("init db")
+    add_lines(lines("a", 0, 200))
+    check_all_or_nothing("add db", input: lines("b", 400, 500), reads: reads)
+  })
+}
+
+test "whatever fails, init makes a store or can be run again" with scenarios {
+  scenarios.run(main.main, autostart: false, () => {
+    simulate(() => { _ = run_command("init db") })
+    _ = run_command("init db")
+    add_lines(lines("a", 0, 1))
+    power_loss()
+    expect succeed("read db a").stdout == history("a", 1)
+  })
+}
+
+// Checks that a series is at `after` if its batch was acknowledged, and otherwise at either.
+fn expect_history(name: Str, before: Int, after: Int, was_acknowledged: Bool) {
+  found = succeed("read db {name}").stdout
+  expect found == history(name, after) or not was_acknowledged and found == history(name, before)
+}
+
+test "a move that was cut short isn't harmed by the batch that takes its old page" with scenarios {
+  scenarios.run(main.main, autostart: false, () => {
+    _ = succeed("init db --max-runs 1 --reserve-days 1")
+    add_lines(input_for((0, 0, 0), (100, 100, 3)))
+    (moved, reused) = simulate(
+      () => (
+        run_command("add db", input: lines("a", 100, 300)).exit_code == 0,
+        run_command("add db", input: lines("c", 3, 100)).exit_code == 0,
+      )
+    )
+
+    add_lines(lines("b", 100, 600))
+    power_loss()
+    expect_history("a", 100, 300, moved)
+    expect_history("b", 100, 600, true)
+    expect_history("c", 3, 100, reused)
+  })
+}
+
+table Concurrent | arguments: Str | input: Text {
+  move_a         | "add db"       | lines("a", 100, 300)
+  start_c        | "add db"       | lines("c", 0, 100)
+  read_a         | "read db a"    | ""
+}
+
+test "two commands at once act as if one ran after the other" with scenarios {
+  (first, second) = (each(Concurrent.all), each(Concurrent.all))
+  scenarios.run(main.main, autostart: false, () => {
+    _ = succeed("init db --max-runs 1 --reserve-days 1")
+    add_lines(input_for((0, 0, 0), (100, 100, 0)))
+    check_concurrent(
+      first.arguments,
+      second.arguments,
+      reads: reads,
+      first_input: first.input,
+      second_input: second.input,
+    )
+  })
+}
+
+test "three robots that add at once lose nothing" with scenarios {
+  names = ["a", "b", "c"]
+  scenarios.run(main.main, autostart: false, () => {
+    _ = succeed("init db --max-runs 1")
+    simulate(only: [], () => {
+      _ = tasks.map_index(3, i => {
+        add_lines(lines(names[i], 0, 30))
+        add_lines(lines(names[i], 30, 60))
+      })
+    })
+
+    for name in names { expect succeed("read db {name}").stdout == history(name, 60) }
+  })
+}

@@ -56,9 +56,3 @@ pub fn Batch.add_line(edit self, line: [u8], now: Moment) {
   value = value_text.to_float() else fail LineError.bad_value
   @add(name, Reading { time: taken_at, value })
 }
-
-pub fn Batch.reading_count(self) -> Int {
-  var count = 0
-  for _, arrivals in @by_series { count += arrivals.readings.size }
-  count
-}

@@ -16,7 +16,7 @@ test "lines are grouped by series, and times become UTC" {
     "  daisy\t2026-01-01T05:00:00.25Z  -3 ",
     "bella 2026-01-01T19:00:00+01:00 9",
   ])
-  expect batch.reading_count() == 3
+  expect batch.by_series.size == 2
   expect lines_of(batch, "bella") == ["2026-01-01T06:00:00Z 11.5", "2026-01-01T18:00:00Z 9"]
   expect lines_of(batch, "daisy") == ["2026-01-01T05:00:00.25Z -3"]
 }

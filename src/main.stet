@@ -4,9 +4,10 @@ import io
 import system
 import time
 import ./batch { Batch, LineError }
-import ./catalog { Late, Settings }
+import ./catalog { Catalog, Late, Settings }
 import ./pages
 import ./readings { cell_bytes }
+import ./reports
 import ./store { StoreError }
 
 // Keeps many growing series, each in a few contiguous runs of pages.
@@ -14,6 +15,8 @@ type Command =
   | init(store: cli.File, Settings)              // make an empty store
   | add(store: cli.File, file: cli.FileOrDash?)  // add lines of SERIES TIME VALUE, all or none
   | read(store: cli.File, series: Text)          // print a series, and report its jumps
+  | list(store: cli.File)                        // print where each series is
+  | stats(store: cli.File)                       // print how the pages are used
 
 Command is cli.Cli
 
@@ -37,9 +40,7 @@ fn read_batch(file: Path?) -> Batch {
 
 fn add(folder: Path, file: Path?) {
   batch = read_batch(file)  // This comes first, so that slow input doesn't hold the lock.
-  plan = store.add(folder, batch)
-  count = batch.reading_count().with_noun("reading", "readings")
-  io.print_error("added {count} to {plan.steps.size} series")
+  io.print_error(reports.batch_summary(store.add(folder, batch)))
 }
 
 fn read(folder: Path, name: Str) {
@@ -52,10 +53,12 @@ fn read(folder: Path, name: Str) {
     }
   })
 
-  count = fetched.cells.size / cell_bytes
-  io.print_error(
-    "{count.with_noun("reading", "readings")}, {fetched.jumps.with_noun("jump", "jumps")}"
-  )
+  io.print_error(reports.read_summary(fetched))
+}
+
+fn print_report(folder: Path, describe: fn(Catalog) -> Text) {
+  text = describe(store.open(folder).catalog)
+  io.with_stdout(print => print(text))
 }
 
 fn run(command: Command) {
@@ -63,6 +66,8 @@ fn run(command: Command) {
     :init(folder, settings) => store.create(folder.path(), settings)
     :add(folder, file) => add(folder.path(), file?.path())
     :read(folder, name) => read(folder.path(), name)
+    :list(folder) => print_report(folder.path(), reports.listing)
+    :stats(folder) => print_report(folder.path(), reports.stats)
   }
 }
 

@@ -12,7 +12,8 @@ fn with_store(options: Str, scene: fn()) {
 test "readings from a file and from standard input read back in order" with scenarios {
   with_store("", () => {
     write_file("in", "bella 2026-01-01T06:00:00Z 11.5\ndaisy 2026-01-01T06:10:00Z 9\n")
-    expect run_command("add db in") == CommandResult { stderr: "added 2 readings to 2 series\n" }
+    expect run_command("add db in")
+      == CommandResult { stderr: "added 2 readings to 2 series, started 2 runs\n" }
     add_lines("bella 2026-01-01T19:00:00+01:00 -1e3")
     expect run_command("read db bella") == CommandResult {
       stdout: "2026-01-01T06:00:00Z 11.5\n2026-01-01T18:00:00Z -1000\n",
@@ -31,6 +32,36 @@ test "each further run costs a jump, until a move joins them" with scenarios {
         stderr: "{to.with_commas()} readings, {jumps}\n",
       }
     }
+  })
+}
+
+test "list and stats show an idle reservation, until a batch takes it" with scenarios {
+  with_store("", () => {
+    add_lines(lines("c", 0, 3) + lines("b", 0, 3) + lines("a", 0, 600))
+    add_lines(lines("b", 700, 701))
+    expect succeed("list db").stdout == """
+      a idle readings=600 last=2020-07-18T16:00:00Z pages=1-5 reserved=2
+      b active readings=4 last=2020-08-21T08:00:00Z pages=0:1 reserved=0
+      c idle readings=3 last=2020-01-01T16:00:00Z pages=0:0 reserved=0
+
+      """
+    expect succeed("stats db").stdout.replace("\n", " ")
+      == "max-runs 4 reserve-days 180 idle-days 30 series 3 idle-series 2 readings 607 runs 3 "
+        + "most-runs 1 pages 6 shared-pages 1 used-pages 3 reserved-pages 2 free-pages 0 "
+        + "reclaimable-pages 2 "
+
+    expect succeed("add db", lines("b", 701, 750)).stderr
+      == "added 49 readings to 1 series, made 1 move, reclaimed 2 pages\n"
+    expect succeed("list db").stdout.contains("pages=1-3 reserved=0\nb active readings=53")
+    expect succeed("stats db").stdout.contains("\npages 6\n")
+  })
+}
+
+test "an empty store has nothing to list, and an empty batch is allowed" with scenarios {
+  with_store("", () => {
+    expect run_command("add db") == CommandResult { stderr: "added 0 readings to 0 series\n" }
+    expect run_command("list db") == CommandResult {}
+    expect succeed("stats db").stdout.contains("\npages 0\n")
   })
 }
 

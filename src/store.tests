@@ -7,34 +7,40 @@ import ./main
 const reads: List<Text> = ["read db a", "read db b", "read db c"]
 
 // Each change is made by its last batch. A batch lists the readings of a, b and c that it ends at.
-table Change     | max_runs: Int | batches: List<(Int, Int, Int)> {
-  first_slots    | 2             | [(3, 3, 0)]
-  fits           | 2             | [(3, 3, 0), (6, 6, 3)]
-  leaves_slot    | 2             | [(30, 30, 0), (40, 31, 3)]
-  extends        | 2             | [(3, 100, 0), (4, 300, 0)]
-  starts_run     | 2             | [(100, 100, 0), (300, 101, 0)]
-  moves          | 2             | [(100, 100, 0), (300, 300, 0), (600, 301, 100)]
-  reuses_vacated | 1             | [(100, 100, 0), (300, 101, 0), (301, 102, 100)]
+table Change     | max_runs: Int | batches: List<(Int, Int, Int)>                  | summary: Str {
+  first_slots    | 2             | [(3, 3, 0)]                                     | "started 2 runs"
+  fits           | 2             | [(3, 3, 0), (6, 6, 3)]                          | "started 1 run"
+  leaves_slot    | 2             | [(30, 30, 0), (40, 31, 3)]                      | "started 1 run, made 1 move"
+  extends        | 2             | [(3, 100, 0), (4, 300, 0)]                      | "extended 1 run"
+  starts_run     | 2             | [(100, 100, 0), (300, 101, 0)]                  | "started 1 run"
+  moves          | 2             | [(100, 100, 0), (300, 300, 0), (600, 301, 100)] | "started 1 run, made 1 move"
+  reuses_vacated | 1             | [(100, 100, 0), (300, 101, 0), (301, 102, 100)] | "started 1 run"
 }
 
 fn input_for(from: (Int, Int, Int), to: (Int, Int, Int)) -> Text {
   lines("a", from.0, to.0) + lines("b", from.1, to.1) + lines("c", from.2, to.2)
 }
 
+// Makes a store with all but the last batch, and returns the input for that.
+fn prepare(change: Change) -> Text {
+  _ = succeed("init db --max-runs {change.max_runs} --reserve-days 1")
+  ends = [(0, 0, 0)] + change.batches
+  last = ends.size - 1
+  for i in 1..last { add_lines(input_for(ends[i - 1], ends[i])) }
+  input_for(ends[last - 1], ends[last])
+}
+
+test "each change is the one that it's named for" with scenarios {
+  change = each(Change.all)
+  scenarios.run(main.main, autostart: false, () => {
+    expect succeed("add db", prepare(change)).stderr.ends_with("series, {change.summary}\n")
+  })
+}
+
 test "whatever fails, a batch is stored whole or not at all" with scenarios {
   change = each(Change.all)
   scenarios.run(main.main, autostart: false, () => {
-    _ = succeed("init db --max-runs {change.max_runs} --reserve-days 1")
-    var at = (0, 0, 0)
-    for i, next in change.batches {
-      input = input_for(at, next)
-      at = next
-      if i < change.batches.size - 1 {
-        add_lines(input)
-      } else {
-        check_all_or_nothing("add db", input: input, reads: reads)
-      }
-    }
+    check_all_or_nothing("add db", input: prepare(change), reads: reads)
   })
 }
 

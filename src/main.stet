@@ -12,15 +12,17 @@ import ./store { StoreError }
 
 // Keeps many growing series, each in a few contiguous runs of pages.
 type Command =
-  | init(store: cli.File, Settings)              // make an empty store
+  | init(store: cli.File, Settings)  // make an empty store
   | add(store: cli.File, file: cli.FileOrDash?)  // add lines of SERIES TIME VALUE, all or none
-  | read(store: cli.File, series: Text)          // print a series, and report its jumps
-  | list(store: cli.File)                        // print where each series is
-  | stats(store: cli.File)                       // print how the pages are used
+  | read(store: cli.File, series: Text)  // print a series, and report its jumps
+  | list(store: cli.File)  // print where each series is
+  | stats(store: cli.File)  // print how the pages are used
+  | check(store: cli.File)  // read every series, and print the names of any that are damaged
 
 Command is cli.Cli
 
 data BadLine { number: Int, error: LineError }
+data FoundDamage { count: Int }
 
 table Exit  | code: u8 {
   refused   | 1
@@ -61,6 +63,13 @@ fn print_report(folder: Path, describe: fn(Catalog) -> Text) {
   io.with_stdout(print => print(text))
 }
 
+fn check(folder: Path) {
+  damaged = store.open(folder).find_damaged()
+  io.with_stdout(print => for name in damaged { print("{name}\n") })
+  if not damaged.is_empty() { fail FoundDamage { count: damaged.size } }
+  io.print_error("every series is intact")
+}
+
 fn run(command: Command) {
   match command {
     :init(folder, settings) => store.create(folder.path(), settings)
@@ -68,6 +77,7 @@ fn run(command: Command) {
     :read(folder, name) => read(folder.path(), name)
     :list(folder) => print_report(folder.path(), reports.listing)
     :stats(folder) => print_report(folder.path(), reports.stats)
+    :check(folder) => check(folder.path())
   }
 }
 
@@ -80,7 +90,7 @@ fn report_store_error(error: StoreError) -> u8 {
     :missing => report(:refused, "there's no store in that folder; make one with init")
     :already_exists => report(:refused, "that folder already has a store's files")
     :no_such_series(name) => report(:refused, "there's no series named {name}")
-    :damaged_catalog => report(:damaged, "the catalog is damaged")
+    :damaged_catalog => report(:damaged, "the catalog is damaged or missing")
     :damaged_series(name) => report(:damaged, "the series {name} is damaged")
     :unconfirmed(cause) => report(:io_failed, "the batch may or may not be stored: {cause}")
   }
@@ -96,6 +106,7 @@ fn main() -> u8 {
         "{late.name} already has readings up to {time.Timestamp.of(late.last)}, so nothing was added",
       )
       StoreError(error) => report_store_error(error)
+      FoundDamage(found) => report(:damaged, "found damage in {found.count} series")
       pages.TooShort(_) => report(:damaged, "the file of pages has been cut short")
       io.Error(error) => report(:io_failed, "{error}")
     }

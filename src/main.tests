@@ -1,5 +1,5 @@
 // These tests run the real main on a simulated machine.
-import server/scenarios { CommandResult, read_file, remove_file, run_command, write_file }
+import server/scenarios { CommandResult, read_file_bytes, remove_file, run_command, write_file }
 import ./helpers { add_lines, failure, history, lines, succeed }
 
 fn with_store(options: Str, scene: fn()) {
@@ -82,6 +82,7 @@ test "init leaves an existing store alone, even if its catalog is lost" with sce
     expect run_command("init db") == failure(1, "that folder already has a store's files")
     add_lines(lines("a", 0, 1))
     remove_file("db/catalog")
+    expect run_command("list db") == failure(4, "the catalog is damaged or missing")
     expect run_command("init db") == failure(1, "that folder already has a store's files")
   })
 }
@@ -92,5 +93,52 @@ test "a wrong command line, store or file has its own exit code" with scenarios 
     expect run_command(each("add other", "read other a"))
       == failure(1, "there's no store in that folder; make one with init")
     expect run_command("add db x") == failure(3, "\"x\": no such file or folder")
+  })
+}
+
+fn contents_of(path: Str) -> List<u8> { read_file_bytes(path) else panic("{path} exists") }
+
+fn flip_bit(path: Str, at: Int) {
+  var contents = contents_of(path)
+  contents[at] ^= 1
+  write_file(path, contents)
+}
+
+test "a damaged series is never printed, even after a move, and the others still read"
+    with scenarios {
+  with_store("", () => {
+    add_lines(lines("a", 0, 2) + lines("b", 0, 2))
+    expect run_command("check db") == CommandResult { stderr: "every series is intact\n" }
+    flip_bit("db/pages", each(0, 15, 31))
+    if each(false, true) { add_lines(lines("a", 2, 100)) }
+    expect run_command("read db a") == failure(4, "the series a is damaged")
+    expect succeed("read db b").stdout == history("b", 2)
+    expect run_command("check db")
+      == CommandResult { ..failure(4, "found damage in 1 series"), stdout: "a\n" }
+  })
+}
+
+test "damage anywhere in the catalog stops every command" (position: u16, cut: Bool)
+    with scenarios {
+  with_store("", () => {
+    add_lines(lines("a", 0, 40))
+    catalog = contents_of("db/catalog")
+    at = Int(position) % catalog.size
+    if cut { write_file("db/catalog", catalog[..at]) } else { flip_bit("db/catalog", at) }
+    for command in ["add db", "read db a", "list db", "stats db", "check db"] {
+      expect run_command(command) == failure(4, "the catalog is damaged or missing")
+    }
+  })
+}
+
+test "a file of pages that was cut short isn't added to, and what's left still reads"
+    with scenarios {
+  with_store("", () => {
+    add_lines(lines("a", 0, 2) + lines("b", 0, 40))
+    write_file("db/pages", contents_of("db/pages")[..4100])
+    expect succeed("read db a").stdout == history("a", 2)
+    expect run_command("read db b") == failure(4, "the series b is damaged")
+    expect run_command(each("add db", "check db"))
+      == failure(4, "the file of pages has been cut short")
   })
 }

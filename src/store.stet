@@ -9,6 +9,7 @@ import ./audit
 import ./batch { Batch }
 import ./catalog { Catalog, Plan, Settings }
 import ./pages { Fetched }
+import ./readings { cell_bytes }
 
 const magic = "histories 1\n"
 
@@ -23,9 +24,12 @@ pub type StoreError =
 fn pages_path(folder: Path) -> Path { "{folder}/pages" }
 fn catalog_path(folder: Path) -> Path { "{folder}/catalog" }
 
+// An empty file doesn't count, since a `create` that was killed may leave one.
+fn has_pages(folder: Path) -> Bool { io.stat(pages_path(folder)) is some(stat) and stat.size > 0 }
+
 fn load_catalog(folder: Path) -> Catalog {
   saved = io.read(catalog_path(folder)) catch io.Error { reason: :missing, .. } {
-    fail StoreError.missing
+    fail if has_pages(folder) { StoreError.damaged_catalog } else { StoreError.missing }
   }
 
   decode_catalog(saved) else fail StoreError.damaged_catalog
@@ -58,9 +62,9 @@ pub fn create(folder: Path, settings: Settings) {
     fail StoreError.already_exists
   }
 
-  // Pages without a catalog may be all that's left of a store, and the first batch would cut them
-  // off. An empty file is just from a `create` that was killed.
-  if io.open_to_write(pages_path(folder)).size() > 0 { fail StoreError.already_exists }
+  // Pages without a catalog may be all that's left of a store, and a batch would cut them off.
+  if has_pages(folder) { fail StoreError.already_exists }
+  _ = io.open_to_write(pages_path(folder))
   save_catalog(folder, Catalog.new(settings))
 }
 
@@ -111,6 +115,10 @@ pub fn open(folder: Path) -> Snapshot {
 }
 
 pub fn Snapshot.read(self, name: Str) -> Fetched {
+  claim if succeeds {
+    @catalog.series.get(name) is some(one) and crc.crc32(0, result.cells) == one.checksum
+  }
+
   series = @catalog.series.get(name) else fail StoreError.no_such_series(name)
   fetched = pages.fetch(@file, series.layout.used_spans()) catch pages.TooShort(_) {
     fail StoreError.damaged_series(name)
@@ -118,4 +126,15 @@ pub fn Snapshot.read(self, name: Str) -> Fetched {
 
   if crc.crc32(0, fetched.cells) != series.checksum { fail StoreError.damaged_series(name) }
   fetched
+}
+
+// Reads every series, and returns the names of those that are damaged.
+pub fn Snapshot.find_damaged(self) -> List<Text> {
+  if @file.size() < @catalog.end * cell_bytes { fail pages.TooShort {} }
+  var damaged = List<Text>()
+  for name in @catalog.series.keys().sorted() {
+    _ = @read(name) catch StoreError.damaged_series(_) { damaged.push(name) }
+  }
+
+  damaged
 }

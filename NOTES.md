@@ -11,6 +11,7 @@
 - **When is a series idle?** Here it's when the series has received nothing while the store's clock
   moved on by `--idle-days`. The store's clock is the time of its newest reading, so replaying old
   data behaves as it did live, and a store that was switched off for a month has no idle series.
+  A series that's being filled with readings older than that clock counts as active.
 
 ## Rules that must always hold
 1. A series reads back complete and in order, whenever a move was killed.

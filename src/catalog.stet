@@ -24,24 +24,33 @@ pub data Series {
   layout: Layout,
   pace: Pace,
   checksum: u32,      // the CRC-32 of all of its cells in order, which a move doesn't change
-  active_at: Moment,  // the store's clock when the series last received a reading
+  active_at: Moment,  // when it last received a reading, by the store's clock
 }
 
 fn Series.new(start: Moment) -> Series {
   Series { layout: Layout.new(), pace: Pace.new(start), checksum: 0, active_at: start }
 }
 
-// Takes note of new readings, in all but the layout.
-fn Series.observe(edit self, arrivals: Arrivals, cells: [u8], clock: Moment) {
-  claim @active_at == clock and @layout == old @layout
+// Takes note of readings that arrive while the store's clock is at `clock`. If they're older than
+// that, the series is being filled in, and counts as active now.
+fn Series.observe(edit self, arrivals: Arrivals, clock: Moment) {
+  claim @layout == old @layout
 
   // A new series' pace already has its first reading.
   for reading in arrivals.readings {
     if reading.time > @pace.last_time() { @pace.observe(reading.time) }
   }
 
+  @active_at = max(arrivals.last_time(), clock)
+}
+
+fn Series.append(edit self, arrivals: Arrivals, placement: Placement) -> Step {
+  claim @active_at == old @active_at
+  claim @layout.room() == (old @layout).room_after(arrivals.readings.size, placement)
+
+  cells = arrivals.encode()
   @checksum = crc.crc32(@checksum, cells)
-  @active_at = clock
+  Step { placement, transfer: @layout.append(arrivals.readings.size, placement), cells }
 }
 
 pub fn Series.is_idle(self, clock: Moment, settings: Settings) -> Bool {
@@ -95,47 +104,54 @@ pub fn Catalog.add(edit self, batch: Batch) -> Plan {
   claim if @end > old @end { idle_reserve_nothing(@series, @clock, @settings) }
 
   @refuse_late(batch)
-  @advance_clock(batch)
+  @observe(batch)
   var space = Space.around(@runs(), @end), plan = Plan {}, has_reclaimed = false
   for name, arrivals in batch.by_series {
     invariant has_reclaimed or space.end == @end
     invariant if has_reclaimed { idle_reserve_nothing(@series, @clock, @settings) }
 
-    var one = copy @series.get(name) else Series.new(arrivals.first_time())
-    cells = arrivals.encode()
-    one.observe(arrivals, cells, @clock)
-    request = Request {
-      layout: one.layout,
-      count: arrivals.readings.size,
-      reservation: one.pace.reservation(24h * @settings.reserve_days),
-      max_runs: @settings.max_runs,
-    }
-
-    var found = request.place(edit space)
+    // Each try makes a new request, since this series may be among those that are reclaimed.
+    count = arrivals.readings.size
+    var found = @request(name, count).place(edit space)
     if found is none and not has_reclaimed {
       plan.reclaimed = reclaim(edit @series, @clock, @settings, edit space)
       has_reclaimed = true
-      found = request.place(edit space)
+      found = @request(name, count).place(edit space)
     }
 
-    placement = found else place_in_longer_file(request, edit space)
-    transfer = one.layout.append(request.count, placement)
-    plan.steps.push(Step { placement, transfer, cells })
-    @series[name] = one
+    placement = found else place_in_longer_file(@request(name, count), edit space)
+    prove @request(name, count).is_met_by(placement)
+    plan.steps.push(@series[name].append(arrivals, placement))
   }
 
   @end = space.end
   plan
 }
 
-// Every series in the batch is marked as active before any is placed, so that none loses its
-// reservation to an earlier one.
-fn Catalog.advance_clock(edit self, batch: Batch) {
+// Every series in the batch is observed before any is placed, so that one that has woken up doesn't
+// lose its reservation to an earlier one.
+fn Catalog.observe(edit self, batch: Batch) {
   claim @end == old @end
 
-  for _, arrivals in batch.by_series { @clock = max(@clock, arrivals.last_time()) }
-  for name, _ in batch.by_series {
-    if edit @series.get(name) is some(one) { one.active_at = @clock }
+  clock_before = @clock
+  for name, arrivals in batch.by_series {
+    @series.get_or_insert(name, Series.new(arrivals.first_time())).observe(arrivals, clock_before)
+    @clock = max(@clock, arrivals.last_time())
+  }
+}
+
+// A series that stopped early in a long batch is idle already, and reserves nothing.
+fn Catalog.request(self, name: Str, count: Cells) -> Request {
+  claim result.layout == @series[name].layout and result.count == count
+  claim if @series[name].is_idle(@clock, @settings) { result.reservation == 0 }
+
+  one = @series[name]
+  horizon = if one.is_idle(@clock, @settings) { 0s } else { 24h * @settings.reserve_days }
+  Request {
+    layout: one.layout,
+    count,
+    reservation: one.pace.reservation(horizon),
+    max_runs: @settings.max_runs,
   }
 }
 
@@ -176,6 +192,8 @@ fn Catalog.refuse_late(self, batch: Batch) {
 }
 
 fn place_in_longer_file(request: Request, edit space: Space) -> Placement {
+  claim request.is_met_by(result)
+
   space.grow(request.needed_at_end(space))
   request.place(edit space) else panic("the file has grown by enough")
 }

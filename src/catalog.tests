@@ -35,25 +35,33 @@ fn Farm.expect_readable_by(self, catalog: Catalog, expected: Map<Text, List<u8>>
 // A series that's waiting for its next reading keeps its room for 30 days. After that it has less
 // than a page to spare whenever the file grows.
 fn Farm.expect_fair_reclaiming(self, before: Catalog) {
-  for name, was in before.series {
+  newest = @last_fed.values().max() else return
+  for name, last_fed in @last_fed {
     held = @catalog.series[name].layout.runs.sum(run => run.size)
-    silence = @now - @last_fed[name]
-    if 0s < silence < 720h { expect held == was.layout.runs.sum(run => run.size) }
+    silence = newest - last_fed
+    if silence < 720h
+        and before.series.get(name) is some(was)
+        and was.pace.last_time() == last_fed {
+      expect held == was.layout.runs.sum(run => run.size)
+    }
+
     if silence >= 720h and @catalog.end > before.end {
       expect held - @expected[name].size / cell_bytes < page_cells
     }
   }
 }
 
-// Adds a batch whose readings are spread evenly over some days. Once its writes are done, the old
-// catalog has to read the old histories, as it would after a kill, and the new one the new.
-fn Farm.add(edit self, days: Int, counts: [(Str, Int)]) -> Plan {
+// Adds a batch whose readings are spread evenly over some days, except that the series
+// `stops_early` has all of its own on the first. Once the writes are done, the old catalog has to
+// read the old histories, as it would after a kill, and the new one the new.
+fn Farm.add(edit self, days: Int, counts: [(Str, Int)], stops_early: Str = "") -> Plan {
   catalog_before = copy @catalog
   expected_before = copy @expected
   var batch = Batch.new()
   for (name, count) in counts {
+    duration = if name == stops_early { 24h } else { 24h * days }
     for i in 1..=count {
-      reading = Reading { time: @now + 24h * days * i / count, value: F64(name[0]) }
+      reading = Reading { time: @now + duration * i / count, value: F64(name[0]) }
       batch.add(name, reading)
       reading.encode_to(edit @expected.get_or_insert(name, []))
       @last_fed[name] = reading.time
@@ -167,6 +175,22 @@ test "a series that has lost its reservation grows again" {
   expect farm.pages_of("a") == [(0, 3), (5, 2)]
 }
 
+test "a series that stopped early in a long batch is idle, and holds nothing in reserve" {
+  var farm = farm_with_reservation(), batch = Batch.new()
+  batch.add("a", Reading { time: farm.now + 1h, value: 0.0 })
+  for i in 0..600 {
+    batch.add("sold", Reading { time: farm.now + 1h * i, value: 0.0 })
+  }
+
+  for i in 0..600 {
+    batch.add("live", Reading { time: farm.now + 8h * i, value: 0.0 })
+  }
+
+  _ = farm.catalog.add(batch)
+  expect farm.pages_of("a") == [(0, 3)]
+  expect farm.pages_of("sold") == [(3, 3)] and farm.pages_of("live") == [(6, 5)]
+}
+
 test "a series that's being filled with old readings isn't idle" {
   var farm = Farm.new(4)
   _ = farm.add(1000, [("live", 1)])
@@ -208,7 +232,7 @@ table Wait | days: Int {
   year     | 365
 }
 
-data Visit { wait: Wait, amounts: [Amount; 4] }
+data Visit { wait: Wait, amounts: [Amount; 4], stops_early: Bool }
 type Visits = List<Visit> where it.size <= 24
 type RunLimit = Int where 1 <= it <= 3
 
@@ -216,6 +240,10 @@ test "every series reads back, before and after each batch" (max_runs: RunLimit,
   var farm = Farm.new(max_runs)
   names = ["a", "b", "c", "d"]
   for visit in visits {
-    _ = farm.add(visit.wait.days, List.filled_by(4, i => (names[i], visit.amounts[i].count)))
+    _ = farm.add(
+      visit.wait.days,
+      List.filled_by(4, i => (names[i], visit.amounts[i].count)),
+      if visit.stops_early { "b" } else { "" },
+    )
   }
 }

@@ -90,6 +90,16 @@ pub fn Layout.used_spans(self) -> List<Span> {
   @runs.map(run => run.used_span())
 }
 
+// The room that would be left after `count` more readings.
+pub spec fn Layout.room_after(self, count: Int, placement: Placement) -> Int {
+  match placement {
+    :fits => @room() - count
+    :extend(size) => @room() + size - count
+    :start_run(span) => @room() + span.size - count
+    :relocate(span) => span.size - @runs.sum(run => run.used) - count
+  }
+}
+
 pub fn Layout.append(edit self, count: Cells, placement: Placement) -> Transfer {
   require count > 0
 
@@ -102,6 +112,7 @@ pub fn Layout.append(edit self, count: Cells, placement: Placement) -> Transfer 
   }
 
   claim @cells().size == (old self).cells().size + count
+  claim @room() == (old self).room_after(count, placement)
   claim @runs.size == match placement {
     :fits | :extend(_) => old @runs.size
     :start_run(_) => old @runs.size + 1
@@ -143,7 +154,7 @@ fn Layout.fill(edit self, count: Cells) -> Span {
 
 fn Layout.push_run(edit self, span: Span, used: Cells) -> Span {
   require @room() == 0
-  claim result.size == used and @runs.size == old @runs.size + 1
+  claim result.size == used and @runs.size == old @runs.size + 1 and @room() == span.size - used
   claim @cells() == (old self).cells() + cells_of([result])
 
   run = Run { start: span.start, size: span.size, used }

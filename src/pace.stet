@@ -32,6 +32,7 @@ pub fn Pace.observe(edit self, time: Moment) {
 pub fn Pace.reservation(self, horizon: Duration) -> Cells {
   require horizon >= 0s
   claim result <= @latest.count
+  claim if horizon == 0s { result == 0 }
 
   elapsed = @latest.time - @older.time
   if elapsed <= 0s { return 0 }  // One reading shows no pace.

@@ -29,10 +29,17 @@ fn Request.extension_start(self) -> Int? {
   (try @layout.runs.last()).span().end()
 }
 
+// A placement starts no run too many, and reserves no more than was asked for, rounded up to a
+// page.
+pub spec fn Request.is_met_by(self, placement: Placement) -> Bool {
+  (placement is not :start_run(_) or @layout.runs.size < max(@max_runs, 1))
+    and (placement is :fits or @layout.room_after(@count, placement) < @reservation + page_cells)
+}
+
 // Takes the room for a request, or returns none if the file is too small for it.
 pub fn Request.place(self, edit space: Space) -> Placement? {
   claim space.end == old space.end
-  claim if result is some(:start_run(_)) { @layout.runs.size < max(@max_runs, 1) }
+  claim if result is some(placement) { @is_met_by(placement) }
 
   if @shortfall() <= 0 { return :fits }
   if @wants_slot() { return :start_run(try take_slot(edit space)) }

@@ -21,3 +21,22 @@
 5. One series' readings never overwrite another's.
 6. Damaged bytes are reported, and never printed as readings.
 7. The number of jumps that a read reports is the number that it made.
+
+## Other rules
+- A name is one word of UTF-8 with no control characters, and case matters. Blank lines are skipped.
+- A time is kept to the microsecond and printed in UTC. A value is kept as the nearest 64-bit float,
+  and has to be finite.
+- A series whose first batch is larger than a slot skips the shared page. A slot counts as a run.
+- A reservation is the whole pages that hold no reading. An idle series keeps its slot, or the rest
+  of its last page, and keeps its reservation until the file would otherwise grow.
+- A series that's idle by the end of its own batch gets no new reservation.
+- Recent pace is measured over about the last 30 to 60 days of the series' own readings.
+- A gap suits a new run if it holds the readings and at least half of the reservation. So the file
+  can grow while it has smaller gaps.
+- Pages that a move leaves are free from the next batch on. The file never shrinks.
+- Nothing removes a reading or a series, and the settings can't be changed after `init`.
+- If `add` is killed, or says that the batch may or may not be stored, send the batch again. It's
+  either added, or refused because it's there already.
+- A damaged series can't be read, but still takes readings, and the others aren't affected. If the
+  file of pages has been cut short, no batch is added.
+- `init` refuses a folder that has a catalog, or pages whose catalog is missing.

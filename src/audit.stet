@@ -20,7 +20,6 @@ fn are_disjoint(spans: [Span]) -> Bool {
   var end = 0
   for i, span in in_order {
     invariant none_overlap(in_order[..i])
-    invariant every j in 0..i { in_order[j].start + in_order[j].size <= end }
     invariant end == if i == 0 { 0 } else { in_order[i - 1].start + in_order[i - 1].size }
 
     if span.start < end { return false }

@@ -35,8 +35,8 @@
   can grow while it has smaller gaps.
 - Pages that a move leaves are free from the next batch on. The file never shrinks.
 - Nothing removes a reading or a series, and the settings can't be changed after `init`.
-- If `add` is killed, or says that the batch may or may not be stored, send the batch again. It's
-  either added, or refused because it's there already.
+- If `add` is killed, or says that the batch may or may not be stored, send it again before any
+  later one. It's either added, or refused because it's there already.
 - A damaged series can't be read, but still takes readings, and the others aren't affected. If the
   file of pages has been cut short, no batch is added.
 - `init` refuses a folder that has a catalog, or pages whose catalog is missing.

@@ -215,6 +215,14 @@ test "a late reading refuses the whole batch" {
   expect not farm.catalog.series.has("b")
 }
 
+test "the audit refuses a run that has two owners, or that goes past the end of the file" {
+  sound = farm_with_reservation().catalog
+  one = sound.series["a"]
+  expect audit.is_sound(sound)
+  expect not audit.is_sound(Catalog { ..sound, series: Map.of_pairs([("a", one), ("b", one)]) })
+  expect not audit.is_sound(Catalog { ..sound, end: sound.end + each(-page_cells, 1) })
+}
+
 // These are on either side of a slot and a page.
 table Amount | count: Int {
   nothing    | 0

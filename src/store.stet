@@ -44,11 +44,15 @@ fn decode_catalog(saved: [u8]) -> Catalog? {
 }
 
 fn save_catalog(folder: Path, catalog: Catalog) {
+  claim if succeeds { io.save(catalog_path(folder), durable: true) returned _ }
+
   body = bytes.encode(catalog)
   io.save(catalog_path(folder), concat([magic, crc.crc32(0, body).le_bytes(), body]))
 }
 
 fn lock(folder: Path, shared: Bool) -> io.Lock {
+  claim if succeeds { io.lock(shared: shared) returned _ }
+
   io.lock("{folder}/", shared: shared) catch io.Error { reason: :missing, .. } {
     fail StoreError.missing
   }
@@ -71,7 +75,12 @@ pub fn create(folder: Path, settings: Settings) {
 pub fn add(folder: Path, batch: Batch) -> Plan {
   // The last batch may have been killed just after its rename. That has to be durable before the
   // pages that it freed are reused, or a power cut could bring back a catalog that points to them.
-  claim before commit(_, _, _, _) { io.sync returned _ }
+  // Syncing the catalog's file wouldn't do, since it's the name that changed.
+  claim before commit(into, _, _, _) { into == folder and io.sync(folder) returned _ }
+
+  // The catalog is read and synced under the lock, so no other batch can rename it in between.
+  claim before load_catalog(from) { from == folder and lock(folder, shared: false) returned _ }
+  claim before io.sync(_) { lock(folder, shared: false) returned _ }
 
   _lock = lock(folder, shared: false)
   saved = load_catalog(folder)
@@ -88,11 +97,19 @@ fn commit(folder: Path, saved: Catalog, next: Catalog, plan: Plan) {
   claim before pages.write(_, step) { audit.spares_readings(step, saved) }
 
   // The pointers are switched only once every copy has been made, and then synced.
-  claim before io.File.sync(_) {
-    pages.write.calls.size == plan.steps.size and pages.write never failed
+  claim before io.File.sync(file) {
+    file.name == pages_path(folder).display()
+      and every step in plan.steps { pages.write(step: step) returned _ }
   }
 
-  claim before save_catalog(_, _) { io.File.sync returned _ }
+  claim before pages.write(file, _) {
+    file.name == pages_path(folder).display() and io.File.sync never called
+  }
+
+  claim before save_catalog(into, catalog) {
+    into == folder and identical(catalog, next) and io.File.sync returned _
+  }
+
   claim if succeeds { save_catalog returned _ }
 
   if not (audit.is_safe_to_write(plan, saved) and audit.is_sound(next)) {
@@ -110,6 +127,8 @@ fn commit(folder: Path, saved: Catalog, next: Catalog, plan: Plan) {
 pub type Snapshot { pub readonly catalog: Catalog, file: io.File, lock: io.Lock }
 
 pub fn open(folder: Path) -> Snapshot {
+  claim before load_catalog(_) { lock(folder) returned _ }
+
   held = lock(folder, shared: true)
   Snapshot { catalog: load_catalog(folder), file: io.open(pages_path(folder)), lock: held }
 }

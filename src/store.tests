@@ -1,4 +1,5 @@
 // Kills, power cuts, failing disks and commands that run side by side, through the real main.
+import system { FakeDisk }
 import tasks
 import server/scenarios { check_all_or_nothing, check_concurrent, power_loss, run_command }
 import ./helpers { add_lines, history, lines, succeed }
@@ -86,6 +87,33 @@ test "a move that was cut short isn't harmed by the batch that takes its old pag
     expect_history("b", 100, 600, true)
     expect_history("c", 3, 100, reused)
   })
+}
+
+fn batch_of(input: Str) -> Batch {
+  var batch = Batch.new()
+  for line in input.lines() { batch.add_line(line, Clock.now()) }
+  batch
+}
+
+// Adds a batch as if it had been killed between its rename and the sync that follows.
+fn add_without_last_sync(input: Str) {
+  old_catalog = io.read("db/catalog")
+  _ = add("db", batch_of(input))
+  io.rename("db/catalog", "db/next")
+  io.save("db/catalog", old_catalog)
+  io.rename("db/next", "db/catalog", durable: false)
+}
+
+test "a move whose rename wasn't synced isn't undone once its old page has been reused"
+    with Fs, Disk, FileInfo, FileControl = FakeDisk.new() {
+  create("db", Settings { max_runs: 1, reserve_days: 1 })
+  _ = add("db", batch_of(input_for((0, 0, 0), (100, 100, 0))))
+  add_without_last_sync(lines("a", 100, 300))
+
+  Disk.power_loss_after = each(0..12)
+  _ = add("db", batch_of(lines("c", 0, 100))) catch _ {}
+  Disk.restart(each(0..9))
+  expect open("db").find_damaged().is_empty()
 }
 
 table Concurrent | arguments: Str | input: Text {

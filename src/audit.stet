@@ -1,6 +1,8 @@
 // Checks on the allocator's work, which share none of its code. They run before each batch is
 // written, so a bug in placing readings stops the program and leaves the store as it was.
-import ./catalog { Catalog, Plan, Step }
+part proofs/audit
+
+import ./catalog { Catalog, Plan, Series, Step }
 import ./layout { Run, Span, page_cells }
 
 spec fn are_apart(a: Span, b: Span) -> Bool {
@@ -29,9 +31,37 @@ fn are_disjoint(spans: [Span]) -> Bool {
   true
 }
 
-// Is the file a whole number of pages, with every run inside it and no cell in two runs?
+// The file is a whole number of pages, and every run is inside it.
+pub spec fn runs_are_inside(catalog: Catalog) -> Bool {
+  catalog.end % page_cells == 0 and every _, series in catalog.series {
+    every run in series.layout.runs { run.start + run.size <= catalog.end }
+  }
+}
+
+// No cell is in two runs, whether of two series or of one.
+pub spec fn runs_are_apart(catalog: Catalog) -> Bool {
+  every name, series in catalog.series {
+    every other_name, other in catalog.series {
+      every i, a in series.layout.runs {
+        every j, b in other.layout.runs { (name == other_name and i == j) or a.is_apart_from(b) }
+      }
+    }
+  }
+}
+
+pub spec fn is_well_formed(catalog: Catalog) -> Bool {
+  runs_are_inside(catalog) and runs_are_apart(catalog)
+}
+
 pub fn is_sound(catalog: Catalog) -> Bool {
-  spans = catalog.runs().map(run => run.span())
+  claim result == is_well_formed(catalog)
+
+  runs = catalog.runs()
+  spans = runs.map(run => run.span())
+  prove runs == all_runs(catalog.series.entry_list())
+  prove none_overlap(spans) == list_is_apart(runs)
+  proof all_runs_are_apart(catalog.series.entry_list())
+  proof entries_match_names(catalog)
   catalog.end % page_cells == 0
     and spans.all(span => span.end() <= catalog.end)
     and are_disjoint(spans)

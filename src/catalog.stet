@@ -92,6 +92,8 @@ pub fn Catalog.runs(self) -> List<Run> {
     every run in one.layout.runs { result.has(run) }
   }
 
+  claim result == @series.entry_list().flat_map(entry => entry.value.layout.runs)
+
   var runs = List<Run>()
   for _, one in @series { runs.extend(one.layout.runs) }
   runs

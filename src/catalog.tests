@@ -1,6 +1,9 @@
+import io
+import system { FakeDisk }
 import ./audit
 import ./layout { Span, page_cells }
 import ./readings { Reading, cell_bytes }
+import ./store { StoreError }
 
 // A catalog, with a file in memory and a plain list of what each series should hold.
 type Farm {
@@ -221,6 +224,25 @@ test "the audit refuses a run that has two owners, or that goes past the end of 
   expect audit.is_sound(sound)
   expect not audit.is_sound(Catalog { ..sound, series: Map.of_pairs([("a", one), ("b", one)]) })
   expect not audit.is_sound(Catalog { ..sound, end: sound.end + each(-page_cells, 1) })
+}
+
+fn write_store(catalog: Catalog) {
+  body = bytes.encode(catalog)
+  io.make_folders("db")
+  io.save("db/catalog", concat(["histories 1\n", crc.crc32(0, body).le_bytes(), body]))
+  io.save("db/pages", List.filled(catalog.end * cell_bytes, u8(0)))
+}
+
+test "a saved catalog in which a run has two owners is damaged, though its checksum is right"
+    with Fs, Disk, FileInfo, FileControl = FakeDisk.new() {
+  sound = farm_with_reservation().catalog
+  write_store(sound)
+  expect store.open("db").catalog.series.has("a")
+
+  one = sound.series["a"]
+  write_store(Catalog { ..sound, series: Map.of_pairs([("a", one), ("b", one)]) })
+  expect store.open("db") fails StoreError.damaged_catalog
+  expect store.add("db", Batch.new()) fails StoreError.damaged_catalog
 }
 
 // These are on either side of a slot and a page.

@@ -22,6 +22,10 @@ pub fn Run.is_slot(self) -> Bool { @size == slot_cells }
 pub fn Run.span(self) -> Span { Span { start: @start, size: @size } }
 pub fn Run.used_span(self) -> Span { Span { start: @start, size: @used } }
 
+pub spec fn Run.is_apart_from(self, other: Run) -> Bool {
+  @start + @size <= other.start or other.start + other.size <= @start
+}
+
 // Where a series gets the room for some new readings.
 pub type Placement =
   | fits             // Its last run has enough.

@@ -28,6 +28,8 @@ fn catalog_path(folder: Path) -> Path { "{folder}/catalog" }
 fn has_pages(folder: Path) -> Bool { io.stat(pages_path(folder)) is some(stat) and stat.size > 0 }
 
 fn load_catalog(folder: Path) -> Catalog {
+  claim if succeeds { audit.is_well_formed(result) }
+
   saved = io.read(catalog_path(folder)) catch io.Error { reason: :missing, .. } {
     fail if has_pages(folder) { StoreError.damaged_catalog } else { StoreError.missing }
   }
@@ -44,6 +46,7 @@ fn decode_catalog(saved: [u8]) -> Catalog? {
 }
 
 fn save_catalog(folder: Path, catalog: Catalog) {
+  proved require audit.is_well_formed(catalog)
   claim if succeeds { io.save(catalog_path(folder), durable: true) returned _ }
 
   body = bytes.encode(catalog)
@@ -95,6 +98,9 @@ pub fn add(folder: Path, batch: Batch) -> Plan {
 fn commit(folder: Path, saved: Catalog, next: Catalog, plan: Plan) {
   // No write lands on a reading that the saved catalog points to.
   claim before pages.write(_, step) { audit.spares_readings(step, saved) }
+
+  // Nothing is written for a catalog that would give the same room to two series.
+  claim before io.open_to_write(_, _, _) { audit.is_well_formed(next) }
 
   // The pointers are switched only once every copy has been made, and then synced.
   claim before io.File.sync(file) {

@@ -29,6 +29,11 @@ fn has_pages(folder: Path) -> Bool { io.stat(pages_path(folder)) is some(stat) a
 
 fn load_catalog(folder: Path) -> Catalog {
   claim if succeeds { audit.is_well_formed(result) }
+  claim if succeeds {
+    any io.read(path, _) returned contents {
+      path == catalog_path(folder) and decode_catalog(contents) == result
+    }
+  }
 
   saved = io.read(catalog_path(folder)) catch io.Error { reason: :missing, .. } {
     fail if has_pages(folder) { StoreError.damaged_catalog } else { StoreError.missing }
@@ -37,7 +42,20 @@ fn load_catalog(folder: Path) -> Catalog {
   decode_catalog(saved) else fail StoreError.damaged_catalog
 }
 
+fn encode_catalog(catalog: Catalog) -> List<u8> {
+  // What's saved loads again unchanged.
+  claim if audit.is_well_formed(catalog) { decode_catalog(result) == catalog }
+
+  body = bytes.encode(catalog)
+  concat([magic, crc.crc32(0, body).le_bytes(), body])
+}
+
 fn decode_catalog(saved: [u8]) -> Catalog? {
+  // A catalog that doesn't match its checksum is never used.
+  claim if result is not none {
+    saved.size >= magic.size + 4 and saved.le32(magic.size) == crc.crc32(0, saved[magic.size + 4..])
+  }
+
   checked = try saved.strip_prefix(magic)
   checksum = try checked.le32(0)
   if crc.crc32(0, checked[4..]) != checksum { return none }
@@ -47,10 +65,11 @@ fn decode_catalog(saved: [u8]) -> Catalog? {
 
 fn save_catalog(folder: Path, catalog: Catalog) {
   proved require audit.is_well_formed(catalog)
-  claim if succeeds { io.save(catalog_path(folder), durable: true) returned _ }
+  claim if succeeds {
+    io.save(catalog_path(folder), encode_catalog(catalog), durable: true) returned _
+  }
 
-  body = bytes.encode(catalog)
-  io.save(catalog_path(folder), concat([magic, crc.crc32(0, body).le_bytes(), body]))
+  io.save(catalog_path(folder), encode_catalog(catalog))
 }
 
 fn lock(folder: Path, shared: Bool) -> io.Lock {

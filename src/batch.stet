@@ -1,6 +1,6 @@
 // The readings that one command adds, parsed from lines of `SERIES TIME VALUE`.
 import time
-import ./readings { Reading }
+import ./readings { Reading, encoded }
 
 // This allows for a robot whose clock is set to the wrong time zone.
 const max_time_ahead = 24h
@@ -19,6 +19,8 @@ fn Arrivals.push(edit self, reading: Reading) {
 }
 
 pub fn Arrivals.encode(self) -> List<u8> {
+  claim result == encoded(@readings)
+
   var cells = List<u8>()
   for reading in @readings { reading.encode_to(edit cells) }
   cells
@@ -38,7 +40,20 @@ pub table LineError | message: Str {
 
 pub fn Batch.new() -> Batch { Batch { by_series: Map() } }
 
+pub spec fn Batch.readings_of(self, name: Str) -> [Reading] {
+  if @by_series.get(name) is some(arrivals) { arrivals.readings } else { [] }
+}
+
 pub fn Batch.add(edit self, name: Str, reading: Reading) {
+  // The reading goes at the end of its own series, and the others are left alone.
+  claim if succeeds {
+    identical(@readings_of(name), (old self).readings_of(name) + [reading])
+  }
+
+  claim every other: Text {
+    other == name or identical(@readings_of(other), (old self).readings_of(other))
+  }
+
   if edit @by_series.get(name) is some(arrivals) {
     arrivals.push(reading)
   } else {

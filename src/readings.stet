@@ -9,8 +9,23 @@ pub Reading is Shown {
   fn text(self) -> Text { "{time.Timestamp.of(@time)} {@value}" }
 }
 
+// The bytes that are stored for it.
+pub spec fn Reading.cell(self) -> [u8] {
+  claim result.size == cell_bytes
+
+  u64.wrap(@time.micros()).le_bytes() + @value.bits().le_bytes()
+}
+
+pub spec fn encoded(readings: [Reading]) -> [u8] {
+  claim result.size == readings.size * cell_bytes
+
+  last = readings.last() else return []
+  encoded(readings[..readings.size - 1]) + last.cell()
+}
+
 pub fn Reading.encode_to(self, edit out: List<u8>) {
   claim out.size == old out.size + cell_bytes
+  claim out == old out + @cell()
 
   out.put_le64(u64.wrap(@time.micros()))
   out.put_le64(@value.bits())
@@ -19,6 +34,15 @@ pub fn Reading.encode_to(self, edit out: List<u8>) {
 // Returns none if the cell doesn't hold a time that a reading can have.
 pub fn decode(cell: [u8]) -> Reading? {
   require cell.size == cell_bytes
+
+  // A reading comes back from its cell bit for bit.
+  claim every reading: Reading {
+    if cell == reading.cell() {
+      result is some(back)
+        and back.time == reading.time
+        and back.value.bits() == reading.value.bits()
+    }
+  }
 
   Reading {
     time: try Moment.checked_from_micros(Int.wrap(cell.load_le64(0))),

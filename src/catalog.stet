@@ -7,6 +7,7 @@ import ./batch { Arrivals, Batch }
 import ./layout { Cells, Layout, Placement, Run, Transfer }
 import ./pace { Pace }
 import ./placing { Request }
+import ./readings { encoded }
 import ./space { Space }
 
 pub type Positive = Int where it >= 1, "has to be at least 1"
@@ -27,6 +28,13 @@ pub data Series {
   active_at: Moment,  // when it last received a reading, by the store's clock
 }
 
+// All that reading a series depends on: the cell of each reading, oldest first, and their checksum.
+pub spec data History { cells: List<Int>, checksum: u32 }
+
+pub spec fn Series.history(self) -> History {
+  History { cells: @layout.cells(), checksum: @checksum }
+}
+
 fn Series.new(start: Moment) -> Series {
   Series { layout: Layout.new(), pace: Pace.new(start), checksum: 0, active_at: start }
 }
@@ -34,10 +42,18 @@ fn Series.new(start: Moment) -> Series {
 // Takes note of readings that arrive while the store's clock is at `clock`. If they're older than
 // that, the series is being filled in, and counts as active now.
 fn Series.observe(edit self, arrivals: Arrivals, clock: Moment) {
-  claim @layout == old @layout
+  claim @layout == old @layout and @checksum == old @checksum
+  claim @pace.last_time() == max((old @pace).last_time(), arrivals.last_time())
 
   // A new series' pace already has its first reading.
-  for reading in arrivals.readings {
+  for i, reading in arrivals.readings {
+    invariant @pace.last_time()
+      == if i == 0 {
+        (old @pace).last_time()
+      } else {
+        max((old @pace).last_time(), arrivals.readings[i - 1].time)
+      }
+
     if reading.time > @pace.last_time() { @pace.observe(reading.time) }
   }
 
@@ -45,7 +61,8 @@ fn Series.observe(edit self, arrivals: Arrivals, clock: Moment) {
 }
 
 fn Series.append(edit self, arrivals: Arrivals, placement: Placement) -> Step {
-  claim @active_at == old @active_at
+  claim @active_at == old @active_at and @pace == old @pace
+  claim result.appends(arrivals, (old self).history(), @history())
   claim @layout.room() == (old @layout).room_after(arrivals.readings.size, placement)
 
   cells = arrivals.encode()
@@ -82,10 +99,46 @@ pub Catalog is Bytes { is_saved = true }
 pub data Step { placement: Placement, transfer: Transfer, cells: List<u8> }
 pub data Plan { steps: List<Step> = [], reclaimed: Int = 0 }
 
+// Once this step is written, `now` has the readings of `was` and then the arrivals, and no others.
+pub spec fn Step.appends(self, arrivals: Arrivals, was: History, now: History) -> Bool {
+  @cells == encoded(arrivals.readings)
+    and @transfer.leads(was.cells, now.cells)
+    and now.cells.size == was.cells.size + arrivals.readings.size
+    and now.checksum == crc.crc32_of(was.checksum, @cells)
+}
+
+// The plan has one step for each series in the batch, which appends that series' readings. Every
+// other series keeps its cells and its checksum, and none is lost or made up.
+pub spec fn Plan.adds(self, batch: Batch, was: Catalog, now: Catalog) -> Bool {
+  @steps.size == batch.by_series.size
+    and (every i, entry in batch.by_series.entry_list() {
+      @steps[i].appends(entry.value, was.history(entry.key), now.history(entry.key))
+    })
+    and every name: Text {
+      now.series.has(name) == (was.series.has(name) or batch.by_series.has(name))
+        and (batch.by_series.has(name) or now.history(name) == was.history(name))
+    }
+}
+
 // A batch has a reading that isn't after `last`, the latest that's stored in its series.
 pub data Late { name: Text, last: Moment }
 
 pub fn Catalog.new(settings: Settings) -> Catalog { Catalog { settings } }
+
+// A series that doesn't exist has an empty history.
+pub spec fn Catalog.history(self, name: Str) -> History {
+  if @series.get(name) is some(one) { one.history() } else { History { cells: [], checksum: 0 } }
+}
+
+pub spec fn Catalog.last_time(self, name: Str) -> Moment? {
+  (try @series.get(name)).pace.last_time()
+}
+
+pub spec fn Catalog.finds_late(self, batch: Batch) -> Bool {
+  any name, arrivals in batch.by_series {
+    @last_time(name) is some(last) and arrivals.first_time() <= last
+  }
+}
 
 pub fn Catalog.runs(self) -> List<Run> {
   claim every _, one in @series {
@@ -100,19 +153,49 @@ pub fn Catalog.runs(self) -> List<Run> {
 }
 
 pub fn Catalog.add(edit self, batch: Batch) -> Plan {
+  claim if succeeds { result.adds(batch, old self, self) }
+  claim @settings == old @settings and @end >= old @end
+
+  // Times rise from one batch to the next. A batch is refused only to keep that so, and then whole.
+  claim fails == (old self).finds_late(batch)
   claim if fails { identical(self, old self) }
+  claim if succeeds {
+    every name: Text {
+      @last_time(name)
+        == if batch.by_series.get(name) is some(arrivals) {
+          some(arrivals.last_time())
+        } else {
+          (old self).last_time(name)
+        }
+    }
+  }
 
   // The file doesn't grow while an idle series has a page in reserve.
   claim if @end > old @end { idle_reserve_nothing(@series, @clock, @settings) }
 
   @refuse_late(batch)
   @observe(batch)
+  spec observed = self
   var space = Space.around(@runs(), @end), plan = Plan {}, has_reclaimed = false
   for name, arrivals in batch.by_series {
     invariant has_reclaimed or space.end == @end
+    invariant space.end >= @end
+    invariant plan.steps.size + _rest.size() == batch.by_series.size
+    invariant every i in 0..plan.steps.size {
+      entry = batch.by_series.entry_list()[i]
+      plan.steps[i].appends(entry.value, observed.history(entry.key), @history(entry.key))
+    }
+
+    invariant every other: Text {
+      @last_time(other) == observed.last_time(other)
+        and (batch.by_series.has(other) and not _rest.has(other)
+          or @history(other) == observed.history(other))
+    }
+
     invariant if has_reclaimed { idle_reserve_nothing(@series, @clock, @settings) }
 
     // Each try makes a new request, since this series may be among those that are reclaimed.
+    spec at_start = self
     count = arrivals.readings.size
     var found = @request(name, count).place(edit space)
     if found is none and not has_reclaimed {
@@ -123,7 +206,12 @@ pub fn Catalog.add(edit self, batch: Batch) -> Plan {
 
     placement = found else place_in_longer_file(@request(name, count), edit space)
     prove @request(name, count).is_met_by(placement)
-    plan.steps.push(@series[name].append(arrivals, placement))
+    prove every other: Text { @history(other) == at_start.history(other) }
+    prove @history(name) == observed.history(name)
+    step = @series[name].append(arrivals, placement)
+    prove step.appends(arrivals, observed.history(name), @history(name))
+    prove every other: Text { other == name or @history(other) == at_start.history(other) }
+    plan.steps.push(step)
   }
 
   @end = space.end
@@ -133,7 +221,17 @@ pub fn Catalog.add(edit self, batch: Batch) -> Plan {
 // Every series in the batch is observed before any is placed, so that one that has woken up doesn't
 // lose its reservation to an earlier one.
 fn Catalog.observe(edit self, batch: Batch) {
-  claim @end == old @end
+  proved require not @finds_late(batch)
+  claim @end == old @end and @settings == old @settings
+  claim every name: Text {
+    @history(name) == (old self).history(name)
+      and @last_time(name)
+        == if batch.by_series.get(name) is some(arrivals) {
+          some(arrivals.last_time())
+        } else {
+          (old self).last_time(name)
+        }
+  }
 
   clock_before = @clock
   for name, arrivals in batch.by_series {
@@ -170,9 +268,12 @@ fn reclaim(
   // No reading loses its cell, and a series that isn't idle loses nothing.
   claim every name, was in old series {
     series.get(name) is some(now)
-      and now.layout.cells() == was.layout.cells()
+      and now.history() == was.history()
+      and now.pace == was.pace
       and (was.is_idle(clock, settings) or now == was)
   }
+
+  claim every name: Text { series.has(name) == (old series).has(name) }
 
   var freed = 0
   for _, edit one in series {
@@ -186,6 +287,8 @@ fn reclaim(
 }
 
 fn Catalog.refuse_late(self, batch: Batch) {
+  claim fails == @finds_late(batch)
+
   for name, arrivals in batch.by_series {
     if @series.get(name) is some(one) and arrivals.first_time() <= one.pace.last_time() {
       fail Late { name, last: one.pace.last_time() }
@@ -195,6 +298,7 @@ fn Catalog.refuse_late(self, batch: Batch) {
 
 fn place_in_longer_file(request: Request, edit space: Space) -> Placement {
   claim request.is_met_by(result)
+  claim space.end > old space.end
 
   space.grow(request.needed_at_end(space))
   request.place(edit space) else panic("the file has grown by enough")

@@ -37,6 +37,13 @@ pub type Placement =
 // `target`.
 pub data Transfer { source: List<Span>, target: List<Span> }
 
+// A series whose readings are in the cells `from` has them in `to` afterward. The old ones stay in
+// their cells, or else all of them are copied, in order. Either way it ends with what's written.
+pub spec fn Transfer.leads(self, from: [Int], to: [Int]) -> Bool {
+  (cells_of(@source) == from and to == cells_of(@target))
+    or (@source.is_empty() and to == from + cells_of(@target))
+}
+
 pub type Layout { pub readonly runs: List<Run> = [] }
   // Only the last run has room.
   claim every i in 0..@runs.size - 1 { @runs[i].used == @runs[i].size }

@@ -78,13 +78,20 @@ pub spec fn spares_readings(step: Step, catalog: Catalog) -> Bool {
   }
 }
 
+// No cell is written twice, by one step or by two.
+pub spec fn writes_are_apart(plan: Plan) -> Bool {
+  none_overlap(plan.steps.flat_map(step => step.transfer.target))
+}
+
 // Would `saved` still read back as it does now, however many of the plan's writes were done?
 pub fn is_safe_to_write(plan: Plan, saved: Catalog) -> Bool {
   claim if result {
-    every step in plan.steps { spares_readings(step, saved) }
+    writes_are_apart(plan) and every step in plan.steps { spares_readings(step, saved) }
   }
 
   held = saved.runs().map(run => run.used_span())
   written = plan.steps.flat_map(step => copy step.transfer.target)
+  prove written == plan.steps.flat_map(step => step.transfer.target)
+  prove every i in 0..written.size { (held + written)[held.size + i] == written[i] }
   are_disjoint(held + written)
 }

@@ -7,7 +7,7 @@ import ./batch { Arrivals, Batch }
 import ./layout { Cells, Layout, Placement, Run, Transfer }
 import ./pace { Pace }
 import ./placing { Request }
-import ./readings { encoded }
+import ./readings { cell_bytes, encoded }
 import ./space { Space }
 
 pub type Positive = Int where it >= 1, "has to be at least 1"
@@ -128,6 +128,15 @@ pub fn Catalog.new(settings: Settings) -> Catalog { Catalog { settings } }
 // A series that doesn't exist has an empty history.
 pub spec fn Catalog.history(self, name: Str) -> History {
   if @series.get(name) is some(one) { one.history() } else { History { cells: [], checksum: 0 } }
+}
+
+// Is none of these bytes of the file part of a reading?
+pub spec fn Catalog.has_no_reading_in(self, from: Int, to: Int) -> Bool {
+  every _, one in @series {
+    every run in one.layout.runs {
+      to <= run.start * cell_bytes or (run.start + run.used) * cell_bytes <= from
+    }
+  }
 }
 
 pub spec fn Catalog.last_time(self, name: Str) -> Moment? {

@@ -32,6 +32,16 @@ pub fn fetch(file: io.File, spans: [Span]) -> Fetched {
 // written over, since a block whose first sync failed may never take another write. New pages are
 // filled with zeros, as a hole would reserve nothing on the disk and be filled in pieces later.
 pub fn prepare(file: io.File, committed: Cells, end: Cells) {
+  // It changes nothing below the committed size.
+  claim never uses files except [io.File.size, io.File.resize, io.File.write_at]
+  claim before io.File.resize(into, size) {
+    into.name == file.name and size == committed * cell_bytes
+  }
+
+  claim before io.File.write_at(into, at, data) {
+    into.name == file.name and committed * cell_bytes <= at and at + data.size <= end * cell_bytes
+  }
+
   size = file.size()
   if size < committed * cell_bytes { fail TooShort {} }
   if size > committed * cell_bytes { file.resize(committed * cell_bytes) }
@@ -42,11 +52,32 @@ pub fn prepare(file: io.File, committed: Cells, end: Cells) {
   }
 }
 
+// Are these bytes of the file all in one of the spans?
+pub spec fn is_within(spans: [Span], at: Int, size: Int) -> Bool {
+  any span in spans {
+    span.start * cell_bytes <= at and at + size <= (span.start + span.size) * cell_bytes
+  }
+}
+
 // Copies the readings that move, and writes the new ones after them.
 pub fn write(file: io.File, step: Step) {
+  // It reads only the step's source, and changes only its target.
+  claim never uses files except [io.File.read_exact, io.File.write_at]
+  claim before io.File.read_exact(from, at, size) {
+    from.name == file.name and is_within(step.transfer.source, at, size)
+  }
+
+  claim before io.File.write_at(into, at, data) {
+    into.name == file.name and is_within(step.transfer.target, at, data.size)
+  }
+
   var target = Target { spans: step.transfer.target }
   for span in step.transfer.source {
+    invariant every left in target.spans { step.transfer.target.has(left) }
+
     for start in span.start..span.end() by chunk_cells {
+      invariant every left in target.spans { step.transfer.target.has(left) }
+
       chunk = Span { start, size: min(span.end() - start, chunk_cells) }
       target.write(file, read_span(file, chunk))
     }
@@ -57,8 +88,14 @@ pub fn write(file: io.File, step: Step) {
 
 // Spans that are filled one after another. `filled` counts the cells written to the first.
 type Target { spans: [Span], filled: Int = 0 }
+  claim @filled >= 0 and (@spans.is_empty() or @filled < @spans[0].size)
 
 fn Target.write(edit self, file: io.File, cells: [u8]) {
+  claim every span in @spans { (old @spans).has(span) }
+  claim before io.File.write_at(into, at, data) {
+    into.name == file.name and is_within(old @spans, at, data.size)
+  }
+
   var rest = cells
   while not rest.is_empty() {
     span = @spans[0]

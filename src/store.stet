@@ -65,6 +65,8 @@ fn decode_catalog(saved: [u8]) -> Catalog? {
 
 fn save_catalog(folder: Path, catalog: Catalog) {
   proved require audit.is_well_formed(catalog)
+  claim never uses files except [io.save]
+  claim io.save.calls.size <= 1
   claim if succeeds {
     io.save(catalog_path(folder), encode_catalog(catalog), durable: true) returned _
   }
@@ -115,8 +117,32 @@ pub fn add(folder: Path, batch: Batch) -> Plan {
 }
 
 fn commit(folder: Path, saved: Catalog, next: Catalog, plan: Plan) {
-  // No write lands on a reading that the saved catalog points to.
-  claim before pages.write(_, step) { audit.spares_readings(step, saved) }
+  proved require audit.is_well_formed(saved)
+
+  // No byte of a reading that the saved catalog points to is written over or cut off. This holds
+  // before each call, so it holds wherever the batch is killed.
+  claim never uses files except [
+    io.open_to_write,
+    pages.prepare,
+    pages.write,
+    io.File.sync,
+    save_catalog,
+  ]
+  claim before io.File.write_at(_, at, data) { saved.has_no_reading_in(at, at + data.size) }
+  claim before io.File.resize(_, size) { saved.has_no_reading_in(size, Int.max_value()) }
+
+  // Only the plan's steps are written, and nothing else in the batch undoes one.
+  claim before pages.write(_, step) {
+    plan.steps.has(step) and audit.spares_readings(step, saved) and audit.writes_are_apart(plan)
+  }
+
+  claim before pages.prepare(file, committed, end) {
+    file.name == pages_path(folder).display()
+      and committed == saved.end
+      and end == next.end
+      and pages.write never called
+      and io.File.sync never called
+  }
 
   // Nothing is written for a catalog that would give the same room to two series.
   claim before io.open_to_write(_, _, _) { audit.is_well_formed(next) }
@@ -124,6 +150,7 @@ fn commit(folder: Path, saved: Catalog, next: Catalog, plan: Plan) {
   // The pointers are switched only once every copy has been made, and then synced.
   claim before io.File.sync(file) {
     file.name == pages_path(folder).display()
+      and pages.prepare returned _
       and every step in plan.steps { pages.write(step: step) returned _ }
   }
 

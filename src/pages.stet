@@ -1,7 +1,8 @@
 // The file of pages. It has only cells: the catalog says whose they are.
 import io
 import ./catalog { Step }
-import ./layout { Cells, Span }
+import ./image { bytes_at, contents }
+import ./layout { Cells, Span, cells_of }
 import ./readings { cell_bytes }
 
 const chunk_cells = 1 << 16  // A megabyte is copied or cleared at a time.
@@ -12,13 +13,65 @@ pub data TooShort {}
 pub data Fetched { cells: List<u8> = [], jumps: Int = 0 }
 
 fn read_span(file: io.File, span: Span) -> List<u8> {
+  claim if succeeds { result.size == span.size * cell_bytes }
+  claim every held: List<u8> {
+    if succeeds and io.holds(file.name, held) { result == contents(held, cells_of([span])) }
+  } by {
+    image.contents_of_range(held, span.start, span.size)
+  }
+
+  claim every held: List<u8> {
+    if fails TooShort and io.holds(file.name, held) {
+      held.size < (span.start + span.size) * cell_bytes
+    }
+  }
+
   file.read_exact(span.start * cell_bytes, span.size * cell_bytes) else fail TooShort {}
 }
 
 // A jump is a read that doesn't begin where the one before it ended.
+pub spec fn jumps_in(spans: [Span]) -> Int {
+  range_list(1, spans.size).count(i => spans[i].start != spans[i - 1].start + spans[i - 1].size)
+}
+
 pub fn fetch(file: io.File, spans: [Span]) -> Fetched {
+  claim never uses files except [io.File.read_exact]
+  claim every held: List<u8> {
+    if succeeds and io.holds(file.name, held) { result.cells == contents(held, cells_of(spans)) }
+  }
+
+  claim every held: List<u8> {
+    if fails TooShort and io.holds(file.name, held) {
+      any span in spans { held.size < (span.start + span.size) * cell_bytes }
+    }
+  }
+
+  // It makes one read for each span, in order, and reports the jumps between those reads.
+  claim before io.File.read_exact(_, at, size) {
+    spans.get(io.File.read_exact.calls.size) is some(span)
+      and at == span.start * cell_bytes
+      and size == span.size * cell_bytes
+  }
+
+  claim if succeeds {
+    io.File.read_exact.calls.size == spans.size and result.jumps == jumps_in(spans)
+  }
+
   var fetched = Fetched {}
   for i, span in spans {
+    invariant fetched.jumps
+      == range_list(1, i).count(at => spans[at].start != spans[at - 1].start + spans[at - 1].size)
+    invariant every held: List<u8> {
+      if io.holds(file.name, held) { fetched.cells == contents(held, cells_of(spans[..i])) }
+    }
+
+    prove every held: List<u8> {
+      contents(held, cells_of(spans[..i + 1]))
+        == contents(held, cells_of(spans[..i])) + contents(held, cells_of([span]))
+    } by {
+      image.contents_of_joined(held, cells_of(spans[..i]), cells_of([span]))
+    }
+
     if i > 0 and span.start != spans[i - 1].end() { fetched.jumps += 1 }
     fetched.cells.append(read_span(file, span))
   }

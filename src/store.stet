@@ -8,6 +8,7 @@ import io
 import ./audit
 import ./batch { Batch }
 import ./catalog { Catalog, Plan, Settings }
+import ./image { contents }
 import ./pages { Fetched }
 import ./readings { cell_bytes }
 
@@ -177,9 +178,15 @@ fn commit(folder: Path, saved: Catalog, next: Catalog, plan: Plan) {
 
 // A store that's open for reading. No batch is added until this is dropped.
 pub type Snapshot { pub readonly catalog: Catalog, file: io.File, lock: io.Lock }
+  claim audit.is_well_formed(@catalog)
 
 pub fn open(folder: Path) -> Snapshot {
-  claim before load_catalog(_) { lock(folder) returned _ }
+  claim before load_catalog(from) { from == folder and lock(folder) returned _ }
+  claim if succeeds {
+    result.file.name == pages_path(folder).display()
+      and last load_catalog returned saved
+      and identical(saved, result.catalog)
+  }
 
   held = lock(folder, shared: true)
   Snapshot { catalog: load_catalog(folder), file: io.open(pages_path(folder)), lock: held }
@@ -188,6 +195,29 @@ pub fn open(folder: Path) -> Snapshot {
 pub fn Snapshot.read(self, name: Str) -> Fetched {
   claim if succeeds {
     @catalog.series.get(name) is some(one) and crc.crc32(0, result.cells) == one.checksum
+  }
+
+  // It gives what the series' cells hold, oldest first, and the jumps between its runs.
+  claim never uses files except [pages.fetch]
+  claim every held: List<u8> {
+    if succeeds and io.holds(@file.name, held) {
+      result.cells == contents(held, @catalog.history(name).cells)
+    }
+  }
+
+  claim if succeeds {
+    result.jumps == pages.jumps_in(@catalog.series[name].layout.used_spans())
+  }
+
+  // A series that's intact is refused only if the disk fails.
+  claim every held: List<u8> {
+    if io.holds(@file.name, held)
+        and @catalog.series.has(name)
+        and held.size >= @catalog.end * cell_bytes
+        and crc.crc32_of(0, contents(held, @catalog.history(name).cells))
+          == @catalog.history(name).checksum {
+      succeeds or fails io.Error
+    }
   }
 
   series = @catalog.series.get(name) else fail StoreError.no_such_series(name)
@@ -201,6 +231,10 @@ pub fn Snapshot.read(self, name: Str) -> Fetched {
 
 // Reads every series, and returns the names of those that are damaged.
 pub fn Snapshot.find_damaged(self) -> List<Text> {
+  claim if succeeds {
+    every name, _ in @catalog.series { result.has(name) or Snapshot.read(name: name) returned _ }
+  }
+
   if @file.size() < @catalog.end * cell_bytes { fail pages.TooShort {} }
   var damaged = List<Text>()
   for name in @catalog.series.keys().sorted() {

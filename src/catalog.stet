@@ -4,7 +4,7 @@ import bytes { Bytes }
 import cli
 import crc
 import ./batch { Arrivals, Batch }
-import ./layout { Cells, Layout, Placement, Run, Transfer }
+import ./layout { Cells, Layout, Placement, Run, Transfer, cells_of }
 import ./pace { Pace }
 import ./placing { Request }
 import ./readings { cell_bytes, encoded }
@@ -98,6 +98,12 @@ pub Catalog is Bytes { is_saved = true }
 // What a batch does to one series. `cells` are the new readings.
 pub data Step { placement: Placement, transfer: Transfer, cells: List<u8> }
 pub data Plan { steps: List<Step> = [], reclaimed: Int = 0 }
+
+// Its target has just enough cells for the readings that move and the new ones.
+pub spec fn Step.is_balanced(self) -> Bool {
+  cells_of(@transfer.target).size * cell_bytes
+    == cells_of(@transfer.source).size * cell_bytes + @cells.size
+}
 
 // Once this step is written, `now` has the readings of `was` and then the arrivals, and no others.
 pub spec fn Step.appends(self, arrivals: Arrivals, was: History, now: History) -> Bool {

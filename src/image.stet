@@ -25,3 +25,56 @@ pub proof fn contents_of_range(image: [u8], start: Int, size: Int) {
   claim contents(image, range_list(start, start + size))
     == bytes_at(image, start * cell_bytes, size * cell_bytes)
 }
+
+// Two pieces are in some cells, one after the other, just if each is in its own share of them.
+pub proof fn fills_in_turn(
+  image: [u8],
+  cells: [Int],
+  done: Int,
+  size: Int,
+  first: [u8],
+  second: [u8],
+) {
+  require 0 <= done and 0 <= size and done + size <= cells.size and first.size == done * cell_bytes
+  claim (contents(image, cells[..done + size]) == first + second)
+    == (contents(image, cells[..done]) == first
+      and contents(image, cells[done..][..size]) == second)
+
+  prove cells[..done + size] == cells[..done] + cells[done..][..size]
+
+  contents_of_joined(image, cells[..done], cells[done..][..size])
+}
+
+pub proof fn copies_in_turn(to: [Int], first: [Int], second: [Int]) {
+  require first.size + second.size <= to.size
+  claim every before: List<u8> {
+    every after: List<u8> {
+      (contents(after, to[..first.size + second.size]) == contents(before, first + second))
+        == (contents(after, to[..first.size]) == contents(before, first)
+          and contents(after, to[first.size..][..second.size]) == contents(before, second))
+    }
+  } by {
+    contents_of_joined(before, first, second)
+    fills_in_turn(
+      after,
+      to,
+      first.size,
+      second.size,
+      contents(before, first),
+      contents(before, second),
+    )
+  }
+}
+
+pub proof fn copies_then_fills(to: [Int], from: [Int], added: [u8]) {
+  require to.size * cell_bytes == from.size * cell_bytes + added.size
+  claim every before: List<u8> {
+    every after: List<u8> {
+      (contents(after, to) == contents(before, from) + added)
+        == (contents(after, to[..from.size]) == contents(before, from)
+          and contents(after, to[from.size..]) == added)
+    }
+  } by {
+    fills_in_turn(after, to, from.size, to.size - from.size, contents(before, from), added)
+  }
+}

@@ -112,10 +112,25 @@ pub spec fn is_within(spans: [Span], at: Int, size: Int) -> Bool {
   }
 }
 
+// Does the image have all the readings that have been written so far?
+pub spec fn has_every_write(after: [u8]) -> Bool {
+  every write_cells(_, start, cells) returned _ {
+    bytes_at(after, start * cell_bytes, cells.size) == cells
+  }
+}
+
+// In `after`, the step's target has what its source had in `before`, and then the new readings.
+pub spec fn is_written(step: Step, before: [u8], after: [u8]) -> Bool {
+  contents(after, cells_of(step.transfer.target))
+    == contents(before, cells_of(step.transfer.source)) + step.cells
+}
+
 // Copies the readings that move, and writes the new ones after them.
 pub fn write(file: io.File, step: Step) {
+  proved require step.is_balanced()
+
   // It reads only the step's source, and changes only its target.
-  claim never uses files except [io.File.read_exact, io.File.write_at]
+  claim never uses files except [io.File.read_exact, write_cells]
   claim before io.File.read_exact(from, at, size) {
     from.name == file.name and is_within(step.transfer.source, at, size)
   }
@@ -124,38 +139,150 @@ pub fn write(file: io.File, step: Step) {
     into.name == file.name and is_within(step.transfer.target, at, data.size)
   }
 
-  var target = Target { spans: step.transfer.target }
-  for span in step.transfer.source {
-    invariant every left in target.spans { step.transfer.target.has(left) }
-
-    for start in span.start..span.end() by chunk_cells {
-      invariant every left in target.spans { step.transfer.target.has(left) }
-
-      chunk = Span { start, size: min(span.end() - start, chunk_cells) }
-      target.write(file, read_span(file, chunk))
+  // Its writes carry out the step exactly: none is left out, and none has a wrong byte.
+  claim every before: List<u8> {
+    every after: List<u8> {
+      if succeeds and io.holds(file.name, before) {
+        has_every_write(after) == is_written(step, before, after)
+      }
     }
   }
 
+  spec places = cells_of(step.transfer.target)
+  var target = Target { spans: step.transfer.target }
+  for i, span in step.transfer.source {
+    spec copied = cells_of(step.transfer.source[..i])
+
+    invariant every left in target.spans { step.transfer.target.has(left) }
+    invariant copied.size <= places.size and target.cells() == places[copied.size..]
+    invariant every before: List<u8> {
+      every after: List<u8> {
+        if io.holds(file.name, before) {
+          has_every_write(after)
+            == (contents(after, places[..copied.size]) == contents(before, copied))
+        }
+      }
+    }
+
+    target.copy_from(file, span)
+    prove cells_of(step.transfer.source[..i + 1]) == copied + cells_of([span])
+    proof image.copies_in_turn(places, copied, cells_of([span]))
+  }
+
   target.write(file, step.cells)
+  proof image.copies_then_fills(places, cells_of(step.transfer.source), step.cells)
 }
 
 // Spans that are filled one after another. `filled` counts the cells written to the first.
 type Target { spans: [Span], filled: Int = 0 }
   claim @filled >= 0 and (@spans.is_empty() or @filled < @spans[0].size)
 
+// The cells that are still to be filled.
+spec fn Target.cells(self) -> [Int] {
+  first = @spans.first() else return []
+  range_list(first.start + @filled, first.start + first.size) + cells_of(@spans[1..])
+}
+
+fn Target.copy_from(edit self, file: io.File, source: Span) {
+  claim every span in @spans { (old @spans).has(span) }
+  claim before io.File.read_exact(from, at, size) {
+    from.name == file.name and is_within([source], at, size)
+  }
+
+  claim before io.File.write_at(into, at, data) {
+    into.name == file.name and is_within(old @spans, at, data.size)
+  }
+
+  spec places = (old self).cells()
+  claim if succeeds {
+    source.size <= places.size and @cells() == places[source.size..]
+  }
+
+  claim every before: List<u8> {
+    every after: List<u8> {
+      if succeeds and io.holds(file.name, before) {
+        has_every_write(after)
+          == (contents(after, places[..source.size]) == contents(before, cells_of([source])))
+      }
+    }
+  }
+
+  var done = 0
+  while done < source.size {
+    invariant every span in @spans { (old @spans).has(span) }
+    invariant 0 <= done <= source.size and done <= places.size and @cells() == places[done..]
+    invariant every before: List<u8> {
+      every after: List<u8> {
+        if io.holds(file.name, before) {
+          has_every_write(after)
+            == (contents(after, places[..done])
+              == contents(before, range_list(source.start, source.start + done)))
+        }
+      }
+    }
+
+    chunk = Span { start: source.start + done, size: min(source.size - done, chunk_cells) }
+    @write(file, read_span(file, chunk))
+    spec copied = range_list(source.start, source.start + done)
+    prove range_list(source.start, source.start + done + chunk.size) == copied + cells_of([chunk])
+    proof image.copies_in_turn(places, copied, cells_of([chunk]))
+    done += chunk.size
+  }
+}
+
 fn Target.write(edit self, file: io.File, cells: [u8]) {
+  proved require cells.size % cell_bytes == 0
   claim every span in @spans { (old @spans).has(span) }
   claim before io.File.write_at(into, at, data) {
     into.name == file.name and is_within(old @spans, at, data.size)
   }
 
+  spec places = (old self).cells()
+  spec count = cells.size / cell_bytes
+  claim if succeeds { count <= places.size and @cells() == places[count..] }
+  claim every after: List<u8> {
+    if succeeds {
+      has_every_write(after) == (contents(after, places[..count]) == cells)
+    }
+  }
+
   var rest = cells
   while not rest.is_empty() {
+    spec done = (cells.size - rest.size) / cell_bytes
+
+    invariant 0 <= done <= count and rest == cells[done * cell_bytes..]
+    invariant done <= places.size and @cells() == places[done..]
+    invariant every after: List<u8> {
+      has_every_write(after) == (contents(after, places[..done]) == cells[..done * cell_bytes])
+    }
+
     span = @spans[0]
     piece = rest.first_items((span.size - @filled) * cell_bytes)
-    file.write_at((span.start + @filled) * cell_bytes, piece)
+    spec size = piece.size / cell_bytes
+    prove places[done..][..size] == range_list(span.start + @filled, span.start + @filled + size)
+    prove cells[..(done + size) * cell_bytes] == cells[..done * cell_bytes] + piece
+    prove every after: List<u8> {
+      (contents(after, places[..done + size]) == cells[..done * cell_bytes] + piece)
+        == (contents(after, places[..done]) == cells[..done * cell_bytes]
+          and bytes_at(after, (span.start + @filled) * cell_bytes, piece.size) == piece)
+    } by {
+      image.fills_in_turn(after, places, done, size, cells[..done * cell_bytes], piece)
+      image.contents_of_range(after, span.start + @filled, size)
+    }
+
+    write_cells(file, span.start + @filled, piece)
     rest = rest[piece.size..]
     @filled += piece.size / cell_bytes
     if @filled == span.size { (@spans, @filled) = (@spans[1..], 0) }
   }
+}
+
+// Readings are only written here, so that a claim can tell them from the zeros of a new page.
+fn write_cells(file: io.File, start: Int, cells: [u8]) {
+  claim io.File.write_at.calls.size == 1
+  claim if succeeds {
+    io.File.write_at(at: start * cell_bytes, data: cells) returned _
+  }
+
+  file.write_at(start * cell_bytes, cells)
 }

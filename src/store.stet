@@ -119,6 +119,7 @@ pub fn add(folder: Path, batch: Batch) -> Plan {
 
 fn commit(folder: Path, saved: Catalog, next: Catalog, plan: Plan) {
   proved require audit.is_well_formed(saved)
+  proved require every step in plan.steps { step.is_balanced() }
 
   // No byte of a reading that the saved catalog points to is written over or cut off. This holds
   // before each call, so it holds wherever the batch is killed.

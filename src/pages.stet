@@ -1,7 +1,7 @@
 // The file of pages. It has only cells: the catalog says whose they are.
 import io
 import ./catalog { Step }
-import ./image { bytes_at, contents }
+import ./image { byte_at, bytes_at, contents }
 import ./layout { Cells, Span, cells_of }
 import ./readings { cell_bytes }
 
@@ -87,6 +87,10 @@ pub fn fetch(file: io.File, spans: [Span]) -> Fetched {
 pub fn prepare(file: io.File, committed: Cells, end: Cells) {
   // It changes nothing below the committed size.
   claim never uses files except [io.File.size, io.File.resize, io.File.write_at]
+  claim before io.File.size(_) {
+    io.File.resize never called and io.File.write_at never called
+  }
+
   claim before io.File.resize(into, size) {
     into.name == file.name and size == committed * cell_bytes
   }
@@ -94,6 +98,8 @@ pub fn prepare(file: io.File, committed: Cells, end: Cells) {
   claim before io.File.write_at(into, at, data) {
     into.name == file.name and committed * cell_bytes <= at and at + data.size <= end * cell_bytes
   }
+
+  claim every io.File.write_at(_, at, _) returned _ { committed * cell_bytes <= at }
 
   size = file.size()
   if size < committed * cell_bytes { fail TooShort {} }
@@ -112,10 +118,29 @@ pub spec fn is_within(spans: [Span], at: Int, size: Int) -> Bool {
   }
 }
 
+// Has each write so far been inside one of the spans?
+pub spec fn wrote_only_within(spans: [Span]) -> Bool {
+  every io.File.write_at(_, at, data) returned _ { is_within(spans, at, data.size) }
+}
+
 // Does the image have all the readings that have been written so far?
 pub spec fn has_every_write(after: [u8]) -> Bool {
   every write_cells(_, start, cells) returned _ {
     bytes_at(after, start * cell_bytes, cells.size) == cells
+  }
+}
+
+// Has any write or cut so far reached this byte?
+spec fn is_touched(at: Int) -> Bool {
+  (any io.File.write_at(_, start, data) returned _ { start <= at < start + data.size })
+    or any io.File.resize(_, size) returned _ { size <= at }
+}
+
+// What's assumed of the disk: the file has the readings that were written, and is otherwise as it
+// was, apart from the bytes that were cleared or cut off.
+pub spec fn is_left_by_writes(before: [u8], after: [u8]) -> Bool {
+  has_every_write(after) and every at in 0..max(before.size, after.size) {
+    is_touched(at) or byte_at(after, at) == byte_at(before, at)
   }
 }
 
@@ -138,6 +163,8 @@ pub fn write(file: io.File, step: Step) {
   claim before io.File.write_at(into, at, data) {
     into.name == file.name and is_within(step.transfer.target, at, data.size)
   }
+
+  claim wrote_only_within(step.transfer.target)
 
   // Its writes carry out the step exactly: none is left out, and none has a wrong byte.
   claim every before: List<u8> {
@@ -185,6 +212,7 @@ spec fn Target.cells(self) -> [Int] {
 
 fn Target.copy_from(edit self, file: io.File, source: Span) {
   claim every span in @spans { (old @spans).has(span) }
+  claim wrote_only_within(old @spans)
   claim before io.File.read_exact(from, at, size) {
     from.name == file.name and is_within([source], at, size)
   }
@@ -233,6 +261,7 @@ fn Target.copy_from(edit self, file: io.File, source: Span) {
 fn Target.write(edit self, file: io.File, cells: [u8]) {
   proved require cells.size % cell_bytes == 0
   claim every span in @spans { (old @spans).has(span) }
+  claim wrote_only_within(old @spans)
   claim before io.File.write_at(into, at, data) {
     into.name == file.name and is_within(old @spans, at, data.size)
   }

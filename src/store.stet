@@ -8,8 +8,8 @@ import io
 import ./audit
 import ./batch { Batch }
 import ./catalog { Catalog, Plan, Settings }
-import ./image { contents }
 import ./pages { Fetched }
+import ./read_back { has_added, is_intact, stored }
 import ./readings { cell_bytes }
 
 const magic = "histories 1\n"
@@ -98,10 +98,32 @@ pub fn create(folder: Path, settings: Settings) {
 }
 
 pub fn add(folder: Path, batch: Batch) -> Plan {
+  // By the catalog that's saved, every series reads back with its old readings and then its new
+  // ones. The file is only read where it isn't written, so `before` is what it held at the start.
+  claim before save_catalog(_, next) {
+    last load_catalog returned saved and every before: List<u8> {
+      every after: List<u8> {
+        if io.holds(pages_path(folder).display(), before)
+            and pages.is_left_by_writes(before, after) {
+          has_added(batch, saved, before, next, after)
+        }
+      }
+    }
+  }
+
+  claim if succeeds { commit returned _ }
+  claim never uses files except [lock, load_catalog, io.sync, commit]
+
+  // What's committed is what `Catalog.add` made of the saved catalog.
+  claim before commit(_, saved, next, plan, _) {
+    (last load_catalog returned loaded and identical(loaded, saved))
+      and any Catalog.add(made, _) returned planned { identical(made, next) and planned == plan }
+  }
+
   // The last batch may have been killed just after its rename. That has to be durable before the
   // pages that it freed are reused, or a power cut could bring back a catalog that points to them.
   // Syncing the catalog's file wouldn't do, since it's the name that changed.
-  claim before commit(into, _, _, _) { into == folder and io.sync(folder) returned _ }
+  claim before commit(into, _, _, _, _) { into == folder and io.sync(folder) returned _ }
 
   // The catalog is read and synced under the lock, so no other batch can rename it in between.
   claim before load_catalog(from) { from == folder and lock(folder, shared: false) returned _ }
@@ -113,13 +135,23 @@ pub fn add(folder: Path, batch: Batch) -> Plan {
 
   var next = copy saved
   plan = next.add(batch)
-  commit(folder, saved, next, plan)
+  commit(folder, saved, next, plan, proof_only(batch))
   plan
 }
 
-fn commit(folder: Path, saved: Catalog, next: Catalog, plan: Plan) {
-  proved require audit.is_well_formed(saved)
-  proved require every step in plan.steps { step.is_balanced() }
+fn commit(folder: Path, saved: Catalog, next: Catalog, plan: Plan, batch: ProofOnly<Batch>) {
+  proved require audit.is_well_formed(saved) and plan.adds(batch, saved, next)
+
+  claim before save_catalog(_, _) {
+    every before: List<u8> {
+      every after: List<u8> {
+        if io.holds(pages_path(folder).display(), before)
+            and pages.is_left_by_writes(before, after) {
+          has_added(batch, saved, before, next, after)
+        }
+      }
+    }
+  }
 
   // No byte of a reading that the saved catalog points to is written over or cut off. This holds
   // before each call, so it holds wherever the batch is killed.
@@ -142,6 +174,7 @@ fn commit(folder: Path, saved: Catalog, next: Catalog, plan: Plan) {
     file.name == pages_path(folder).display()
       and committed == saved.end
       and end == next.end
+      and pages.prepare never called
       and pages.write never called
       and io.File.sync never called
   }
@@ -164,7 +197,7 @@ fn commit(folder: Path, saved: Catalog, next: Catalog, plan: Plan) {
     into == folder and identical(catalog, next) and io.File.sync returned _
   }
 
-  claim if succeeds { save_catalog returned _ }
+  claim if succeeds { save_catalog(folder) returned _ }
 
   if not (audit.is_safe_to_write(plan, saved) and audit.is_sound(next)) {
     panic("a batch was placed on top of other readings, so none of it was written")
@@ -172,7 +205,34 @@ fn commit(folder: Path, saved: Catalog, next: Catalog, plan: Plan) {
 
   file = io.open_to_write(pages_path(folder), create: false)
   pages.prepare(file, saved.end, next.end)
-  for step in plan.steps { pages.write(file, step) }
+  for i, step in plan.steps {
+    invariant every io.File.write_at(_, at, data) returned _ {
+      saved.has_no_reading_in(at, at + data.size)
+    }
+
+    invariant every before: List<u8> {
+      every after: List<u8> {
+        if io.holds(file.name, before) and pages.has_every_write(after) {
+          every done in plan.steps[..i] { pages.is_written(done, before, after) }
+        }
+      }
+    }
+
+    pages.write(file, step)
+  }
+
+  prove every io.File.resize(_, size) returned _ { size == saved.end * cell_bytes }
+  prove every before: List<u8> {
+    every after: List<u8> {
+      if io.holds(file.name, before) and pages.is_left_by_writes(before, after) {
+        has_added(batch, saved, before, next, after)
+      }
+    }
+  } by {
+    prove read_back.keeps_readings(saved, before, after)
+    read_back.survives_the_switch(plan, batch, saved, next, before, after)
+  }
+
   file.sync()
   save_catalog(folder, next) catch e { fail StoreError.unconfirmed(e) }
 }
@@ -201,9 +261,7 @@ pub fn Snapshot.read(self, name: Str) -> Fetched {
   // It gives what the series' cells hold, oldest first, and the jumps between its runs.
   claim never uses files except [pages.fetch]
   claim every held: List<u8> {
-    if succeeds and io.holds(@file.name, held) {
-      result.cells == contents(held, @catalog.history(name).cells)
-    }
+    if succeeds and io.holds(@file.name, held) { result.cells == stored(@catalog, held, name) }
   }
 
   claim if succeeds {
@@ -215,8 +273,7 @@ pub fn Snapshot.read(self, name: Str) -> Fetched {
     if io.holds(@file.name, held)
         and @catalog.series.has(name)
         and held.size >= @catalog.end * cell_bytes
-        and crc.crc32_of(0, contents(held, @catalog.history(name).cells))
-          == @catalog.history(name).checksum {
+        and is_intact(@catalog, held, name) {
       succeeds or fails io.Error
     }
   }

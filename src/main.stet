@@ -21,6 +21,10 @@ type Command =
 
 Command is cli.Cli
 
+// No command, even one that's added later, changes a store in any way that the claims in store.stet
+// don't cover.
+claim never uses files except [files.read, store.create, store.add, store.lock]
+
 data BadLine { number: Int, error: LineError }
 data FoundDamage { count: Int }
 
@@ -41,11 +45,18 @@ fn read_batch(file: Path?) -> Batch {
 }
 
 fn add(folder: Path, file: Path?) {
+  // A batch is acknowledged only once it's stored.
+  claim if succeeds { store.add(folder) returned _ }
+  claim before io.print_error(_) { store.add(folder) returned _ }
+
   batch = read_batch(file)  // This comes first, so that slow input doesn't hold the lock.
   io.print_error(reports.batch_summary(store.add(folder, batch)))
 }
 
 fn read(folder: Path, name: Str) {
+  // Nothing is printed until the whole series has been read and has matched its checksum.
+  claim before io.with_stdout(_) { store.Snapshot.read(name: name) returned _ }
+
   // The snapshot ends here, so that a slow reader of the output doesn't hold up a batch.
   fetched = store.open(folder).read(name)
   io.with_stdout(print => {

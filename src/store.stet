@@ -84,6 +84,22 @@ fn lock(folder: Path, shared: Bool) -> io.Lock {
 }
 
 pub fn create(folder: Path, settings: Settings) {
+  // It never replaces a catalog, or makes an empty one for pages that may hold readings.
+  claim never uses files except [
+    files.read,
+    io.make_folders,
+    lock,
+    io.sync,
+    io.open_to_write,
+    save_catalog,
+  ]
+  claim before save_catalog(into, _) {
+    into == folder
+      and lock(folder, shared: false) returned _
+      and io.exists(catalog_path(folder)) returned false
+      and has_pages(folder) returned false
+  }
+
   io.make_folders(folder)
   _lock = lock(folder, shared: false)
   if io.exists(catalog_path(folder)) {

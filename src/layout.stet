@@ -11,6 +11,7 @@ pub type Cells = Int where 0 <= it <= 1 << 56
 pub data Span { start: Cells, size: Cells } where size > 0
 
 pub fn Span.end(self) -> Int { @start + @size }
+pub spec fn Span.has(self, cell: Int) -> Bool { @start <= cell < @start + @size }
 
 // Room that belongs to one series: either a slot or whole pages. It fills from its start.
 pub data Run { start: Cells, size: Cells, used: Cells }
@@ -21,6 +22,12 @@ pub data Run { start: Cells, size: Cells, used: Cells }
 pub fn Run.is_slot(self) -> Bool { @size == slot_cells }
 pub fn Run.span(self) -> Span { Span { start: @start, size: @size } }
 pub fn Run.used_span(self) -> Span { Span { start: @start, size: @used } }
+
+// Is the cell on one of this run's pages? For a slot, that's the whole of its shared page.
+pub spec fn Run.has_page_of(self, cell: Int) -> Bool {
+  page_start = @start - @start % page_cells
+  page_start <= cell < page_start + max(@size, page_cells)
+}
 
 pub spec fn Run.is_apart_from(self, other: Run) -> Bool {
   @start + @size <= other.start or other.start + other.size <= @start

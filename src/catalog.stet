@@ -185,6 +185,8 @@ pub fn Catalog.add(edit self, batch: Batch) -> Plan {
     }
   }
 
+  claim never uses Space.grow except [Request.place_in_longer_file]
+
   // The file doesn't grow while an idle series has a page in reserve.
   claim if @end > old @end { idle_reserve_nothing(@series, @clock, @settings) }
 
@@ -219,7 +221,7 @@ pub fn Catalog.add(edit self, batch: Batch) -> Plan {
       found = @request(name, count).place(edit space)
     }
 
-    placement = found else place_in_longer_file(@request(name, count), edit space)
+    placement = found else @request(name, count).place_in_longer_file(edit space)
     prove @request(name, count).is_met_by(placement)
     prove every other: Text { @history(other) == at_start.history(other) }
     prove @history(name) == observed.history(name)
@@ -309,12 +311,4 @@ fn Catalog.refuse_late(self, batch: Batch) {
       fail Late { name, last: one.pace.last_time() }
     }
   }
-}
-
-fn place_in_longer_file(request: Request, edit space: Space) -> Placement {
-  claim request.is_met_by(result)
-  claim space.end > old space.end
-
-  space.grow(request.needed_at_end(space))
-  request.place(edit space) else panic("the file has grown by enough")
 }

@@ -8,10 +8,19 @@ pub const slot_cells = 32  // A shared page is divided into slots, one for each 
 // The limit keeps an offset in bytes within what a file can have.
 pub type Cells = Int where 0 <= it <= 1 << 56
 
+// Rounds a number of cells up to whole pages.
+pub spec fn in_pages(cells: Int) -> Int { cells.ceil_div(page_cells) * page_cells }
+
 pub data Span { start: Cells, size: Cells } where size > 0
 
 pub fn Span.end(self) -> Int { @start + @size }
 pub spec fn Span.has(self, cell: Int) -> Bool { @start <= cell < @start + @size }
+
+// Is the cell on one of its pages? It's a slot or whole pages, and a slot's page is its shared one.
+pub spec fn Span.has_page_of(self, cell: Int) -> Bool {
+  page_start = @start - @start % page_cells
+  page_start <= cell < page_start + max(@size, page_cells)
+}
 
 // Room that belongs to one series: either a slot or whole pages. It fills from its start.
 pub data Run { start: Cells, size: Cells, used: Cells }
@@ -23,11 +32,7 @@ pub fn Run.is_slot(self) -> Bool { @size == slot_cells }
 pub fn Run.span(self) -> Span { Span { start: @start, size: @size } }
 pub fn Run.used_span(self) -> Span { Span { start: @start, size: @used } }
 
-// Is the cell on one of this run's pages? For a slot, that's the whole of its shared page.
-pub spec fn Run.has_page_of(self, cell: Int) -> Bool {
-  page_start = @start - @start % page_cells
-  page_start <= cell < page_start + max(@size, page_cells)
-}
+pub spec fn Run.has_page_of(self, cell: Int) -> Bool { @span().has_page_of(cell) }
 
 pub spec fn Run.is_apart_from(self, other: Run) -> Bool {
   @start + @size <= other.start or other.start + other.size <= @start
@@ -68,13 +73,32 @@ pub spec fn Layout.cells(self) -> [Int] {
 
 pub fn Layout.new() -> Layout { Layout {} }
 
-pub fn Layout.count(self) -> Int { @runs.sum(run => run.used) }
+pub fn Layout.count(self) -> Int {
+  claim result == @cells().size
+
+  @runs.sum(run => run.used)
+}
 
 pub fn Layout.is_shared(self) -> Bool { @runs.last() is some(run) and run.is_slot() }
 
 // Returns how many more readings fit in the last run.
 pub fn Layout.room(self) -> Cells {
   if @runs.last() is some(run) { run.size - run.used } else { 0 }
+}
+
+pub spec fn Layout.has_page_of(self, cell: Int) -> Bool {
+  any run in @runs { run.has_page_of(cell) }
+}
+
+// Is the cell on one of the pages that the placement adds to this series?
+pub spec fn Layout.gains_page_of(self, cell: Int, placement: Placement) -> Bool {
+  match placement {
+    :fits => false
+    :extend(size) => @runs.last() is some(run)
+      and not run.is_slot()
+      and run.start + run.size <= cell < run.start + run.size + size
+    :start_run(span) | :relocate(span) => span.has_page_of(cell)
+  }
 }
 
 // Is there a whole page, in any of its runs, that holds no reading?

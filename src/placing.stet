@@ -1,6 +1,6 @@
 // The choice of where a series' new readings go: in the room that it has, in an extension of its
 // last run, in another run, or in a new home for the whole series.
-import ./layout { Cells, Layout, Placement, Span, page_cells, slot_cells }
+import ./layout { Cells, Layout, Placement, Span, in_pages, page_cells, slot_cells }
 import ./space { Space }
 
 pub data Request {
@@ -20,6 +20,8 @@ fn Request.has_to_move(self) -> Bool { @layout.is_shared() or @layout.runs.size 
 
 // Returns how many readings a new run would hold at once.
 fn Request.new_run_fill(self) -> Int {
+  claim result == @readings_to_place()
+
   if @has_to_move() { @layout.count() + @count } else { @shortfall() }
 }
 
@@ -36,10 +38,66 @@ pub spec fn Request.is_met_by(self, placement: Placement) -> Bool {
     and (placement is :fits or @layout.room_after(@count, placement) < @reservation + page_cells)
 }
 
+// The readings that a new run would have to hold. A series that's in a slot, or has all of its
+// runs, takes its old ones along.
+pub spec fn Request.readings_to_place(self) -> Int {
+  if @layout.is_shared() or @layout.runs.size >= @max_runs {
+    @layout.cells().size + @count
+  } else {
+    @count - @layout.room()
+  }
+}
+
+spec fn Request.can_extend_in(self, space: Space) -> Bool {
+  @extension_start() is some(start) and space.gap_at(start) >= @shortfall()
+}
+
+// The file has room for a request if the series does, or there's a slot for a small new one, or its
+// last run can be extended, or a gap holds a new run with half of the reservation.
+pub spec fn Request.has_room_in(self, space: Space) -> Bool {
+  @shortfall() <= 0
+    or if @wants_slot() {
+      space.has_free_slot() or space.has_gap_of(page_cells)
+    } else {
+      @can_extend_in(space) or space.has_gap_of(in_pages(@readings_to_place() + @reservation / 2))
+    }
+}
+
+// A placement comes from the start of a gap, and has all of the reservation that fits there. A run
+// is extended whenever it can be.
+spec fn Request.is_taken_from(self, space: Space, placement: Placement) -> Bool {
+  match placement {
+    :fits => @shortfall() <= 0
+    :extend(size) => @can_extend_in(space)
+      and @extension_start() is some(start)
+      and size == min(space.gap_at(start), in_pages(@shortfall() + @reservation))
+    :start_run(span) | :relocate(span) => if @wants_slot() {
+      span.size == slot_cells and (space.has_free_slot() or space.gap_at(span.start) >= page_cells)
+    } else {
+      not @can_extend_in(space)
+        and span.size >= in_pages(@readings_to_place() + @reservation / 2)
+        and span.size
+          == min(space.gap_at(span.start), in_pages(@readings_to_place() + @reservation))
+    }
+  }
+}
+
 // Takes the room for a request, or returns none if the file is too small for it.
 pub fn Request.place(self, edit space: Space) -> Placement? {
   claim space.end == old space.end
-  claim if result is some(placement) { @is_met_by(placement) }
+  claim if result is some(placement) {
+    @is_met_by(placement) and @is_taken_from(old space, placement)
+  }
+
+  claim (result is not none) == @has_room_in(old space)
+  claim if result is none { identical(space, old space) }
+
+  // It takes no page that the series doesn't get.
+  claim every cell: Int {
+    if (old space).is_free(cell) and result is some(placement) {
+      space.is_free(cell) or @layout.gains_page_of(cell, placement)
+    }
+  }
 
   if @shortfall() <= 0 { return :fits }
   if @wants_slot() { return :start_run(try take_slot(edit space)) }
@@ -63,6 +121,18 @@ pub fn Request.place(self, edit space: Space) -> Placement? {
 
 fn take_slot(edit space: Space) -> Span? {
   claim space.end == old space.end
+  claim if result is some(slot) {
+    slot.size == slot_cells
+      and ((old space).has_free_slot() or (old space).gap_at(slot.start) >= page_cells)
+  }
+
+  claim (result is not none) == ((old space).has_free_slot() or (old space).has_gap_of(page_cells))
+  claim if result is none { identical(space, old space) }
+  claim every cell: Int {
+    if (old space).is_free(cell) and result is some(slot) {
+      space.is_free(cell) or slot.has_page_of(cell)
+    }
+  }
 
   if space.take_slot() is some(slot) { return slot }
   page = Span { start: (try space.best_fit(page_cells)).start, size: page_cells }
@@ -72,8 +142,25 @@ fn take_slot(edit space: Space) -> Span? {
 }
 
 // Returns how many free cells the file needs at its end for `place` to succeed.
-pub fn Request.needed_at_end(self, space: Space) -> Cells {
+fn Request.needed_at_end(self, space: Space) -> Cells {
   if @wants_slot() { return page_cells }
   extends = @extension_start() == space.tail_start()
   whole_pages(@reservation + if extends { @shortfall() } else { @new_run_fill() })
+}
+
+// This is the only way that the file grows.
+pub fn Request.place_in_longer_file(self, edit space: Space) -> Placement {
+  proved require not @has_room_in(space)
+  claim @is_met_by(result)
+  claim space.end > old space.end
+
+  // The series gets all of the new pages, so the file grows by no more than it needs.
+  claim every cell in 0..space.end {
+    if (old space).is_free(cell) { space.is_free(cell) or @layout.gains_page_of(cell, result) }
+  }
+
+  claim every cell in old space.end..space.end { @layout.gains_page_of(cell, result) }
+
+  space.grow(@needed_at_end(space))
+  @place(edit space) else panic("the file has grown by enough")
 }

@@ -139,7 +139,12 @@ pub fn Space.around(take runs: List<Run>, end: Cells) -> Space {
 }
 
 // Returns the size of the gap that begins at `start`, or 0 if there's none.
-pub fn Space.gap_at(self, start: Int) -> Int { @gaps.by_start.get(start) else 0 }
+pub fn Space.gap_at(self, start: Int) -> Int {
+  claim result == @gaps.size_at(start)
+  claim result == 0 or (start % page_cells == 0 and result % page_cells == 0)
+
+  @gaps.by_start.get(start) else 0
+}
 
 // Returns the smallest gap that has at least `size` cells.
 pub fn Space.best_fit(self, size: Int) -> Span? {
@@ -150,12 +155,16 @@ pub fn Space.best_fit(self, size: Int) -> Span? {
   Span { start, size: found }
 }
 
+// All is free from `tail` to the end of the file, and every other gap stops short of it.
+spec fn Space.has_tail_at(self, tail: Int) -> Bool {
+  tail + @gaps.size_at(tail) == @end and every start: Int {
+    @gaps.size_at(start) == 0 or start == tail or start + @gaps.size_at(start) < tail
+  }
+}
+
 // Returns where the free room at the end of the file begins, which is the end if there's none.
 pub fn Space.tail_start(self) -> Int {
-  claim result + @gaps.size_at(result) == @end
-  claim every start: Int {
-    @gaps.size_at(start) == 0 or start == result or start + @gaps.size_at(start) < result
-  }
+  claim @has_tail_at(result)
 
   if @gaps.last_before(@end) is some(gap) and gap.end() == @end { gap.start } else { @end }
 }
@@ -176,10 +185,9 @@ pub fn Space.take_pages(edit self, span: Span) {
 // Lengthens the file until there are `size` free cells at its end.
 pub fn Space.grow(edit self, size: Cells) {
   require @tail_start() + size > @end
-  spec tail = (old self).tail_start()
-  claim @end == tail + size and identical(@free_slots, old @free_slots)
+  claim (old self).has_tail_at(@end - size) and identical(@free_slots, old @free_slots)
   claim every at: Int {
-    @gap_at(at) == if at == tail { size } else { (old self).gap_at(at) }
+    @gap_at(at) == if at == @end - size { size } else { (old self).gap_at(at) }
   }
 
   claim every cell: Int {
@@ -211,6 +219,13 @@ pub fn Space.give_back(edit self, span: Span) {
 
 pub fn Space.take_slot(edit self) -> Span? {
   claim @end == old @end and identical(@gaps, old @gaps)
+
+  claim (result is not none) == (old self).has_free_slot()
+  claim if result is some(slot) {
+    slot.size == slot_cells and slot.start == (old @free_slots)[0]
+  }
+
+  claim if result is none { identical(self, old self) }
 
   Span { start: try @free_slots.pop_front(), size: slot_cells }
 }

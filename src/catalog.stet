@@ -4,7 +4,8 @@ import bytes { Bytes }
 import cli
 import crc
 import ./batch { Arrivals, Batch }
-import ./layout { Cells, Layout, Placement, Run, Transfer, cells_of }
+import ./growth
+import ./layout { Cells, Layout, Placement, Run, Transfer, cells_of, page_cells }
 import ./pace { Pace }
 import ./placing { Request }
 import ./readings { cell_bytes, encoded }
@@ -62,6 +63,15 @@ fn Series.observe(edit self, arrivals: Arrivals, clock: Moment) {
 
 fn Series.append(edit self, arrivals: Arrivals, placement: Placement) -> Step {
   claim @active_at == old @active_at and @pace == old @pace
+  claim @layout.runs.last() is some(last)
+    and last.used >= arrivals.readings.size - (old @layout).room()
+  claim every cell: Int {
+    if (old @layout).gains_page_of(cell, placement)
+        or placement is not :relocate(_) and (old @layout).has_page_of(cell) {
+      @layout.has_page_of(cell)
+    }
+  }
+
   claim result.appends(arrivals, (old self).history(), @history())
   claim @layout.room() == (old @layout).room_after(arrivals.readings.size, placement)
 
@@ -136,6 +146,21 @@ pub spec fn Catalog.history(self, name: Str) -> History {
   if @series.get(name) is some(one) { one.history() } else { History { cells: [], checksum: 0 } }
 }
 
+pub spec fn Catalog.has_page_of(self, name: Str, cell: Int) -> Bool {
+  @series.get(name) is some(one) and one.layout.has_page_of(cell)
+}
+
+// Would the series be copied whole, if it needed another run?
+pub spec fn Catalog.would_move(self, name: Str) -> Bool {
+  @series.get(name) is some(one) and one.layout.would_move(@settings.max_runs)
+}
+
+// The series has the same runs as in `was`, or shorter ones.
+spec fn Catalog.has_not_grown(self, name: Str, was: Catalog) -> Bool {
+  @would_move(name) == was.would_move(name)
+    and every cell: Int { was.has_page_of(name, cell) or not @has_page_of(name, cell) }
+}
+
 // Is none of these bytes of the file part of a reading?
 pub spec fn Catalog.has_no_reading_in(self, from: Int, to: Int) -> Bool {
   every _, one in @series {
@@ -190,17 +215,23 @@ pub fn Catalog.add(edit self, batch: Batch) -> Plan {
   // The file doesn't grow while an idle series has a page in reserve.
   claim if @end > old @end { idle_reserve_nothing(@series, @clock, @settings) }
 
+  // Nor does it grow if the pages that were taken back, with those that were free, would have done.
+  claim if @end > old @end {
+    any name, _ in batch.by_series { growth.grew_for(name, @end, batch, old self, self) }
+  }
+
   @refuse_late(batch)
   @observe(batch)
+  spec saved = old self
   spec observed = self
-  var space = Space.around(@runs(), @end), plan = Plan {}, has_reclaimed = false
+  spec var grown_for: Text = ""
+  var space = Space.around(@runs(), @end), steps = List<Step>(), reclaimed: Int? = none
   for name, arrivals in batch.by_series {
-    invariant has_reclaimed or space.end == @end
-    invariant space.end >= @end
-    invariant plan.steps.size + _rest.size() == batch.by_series.size
-    invariant every i in 0..plan.steps.size {
+    invariant @settings == saved.settings and @end == saved.end and space.end >= @end
+    invariant steps.size + _rest.size() == batch.by_series.size
+    invariant every i in 0..steps.size {
       entry = batch.by_series.entry_list()[i]
-      plan.steps[i].appends(entry.value, observed.history(entry.key), @history(entry.key))
+      steps[i].appends(entry.value, observed.history(entry.key), @history(entry.key))
     }
 
     invariant every other: Text {
@@ -209,30 +240,191 @@ pub fn Catalog.add(edit self, batch: Batch) -> Plan {
           or @history(other) == observed.history(other))
     }
 
-    invariant if has_reclaimed { idle_reserve_nothing(@series, @clock, @settings) }
-
-    // Each try makes a new request, since this series may be among those that are reclaimed.
-    spec at_start = self
-    count = arrivals.readings.size
-    var found = @request(name, count).place(edit space)
-    if found is none and not has_reclaimed {
-      plan.reclaimed = reclaim(edit @series, @clock, @settings, edit space)
-      has_reclaimed = true
-      found = @request(name, count).place(edit space)
+    invariant if reclaimed is none {
+      space.end == @end
+    } else {
+      idle_reserve_nothing(@series, @clock, @settings)
     }
 
-    placement = found else @request(name, count).place_in_longer_file(edit space)
-    prove @request(name, count).is_met_by(placement)
-    prove every other: Text { @history(other) == at_start.history(other) }
-    prove @history(name) == observed.history(name)
-    step = @series[name].append(arrivals, placement)
-    prove step.appends(arrivals, observed.history(name), @history(name))
-    prove every other: Text { other == name or @history(other) == at_start.history(other) }
-    plan.steps.push(step)
+    invariant growth.offers_every_spare_cell(space, batch, saved, self)
+    invariant every other: Text { not _rest.has(other) or @has_not_grown(other, saved) }
+    invariant if space.end > @end {
+      batch.by_series.has(grown_for)
+        and not _rest.has(grown_for)
+        and growth.grew_for(grown_for, space.end, batch, saved, self)
+    }
+
+    spec end_before = space.end
+    steps.push(
+      @append(name, arrivals, edit space, edit reclaimed, proof_only(batch), proof_only(saved))
+    )
+    spec grown_for = if space.end > end_before { name } else { grown_for }
   }
 
   @end = space.end
-  plan
+  Plan { steps, reclaimed: reclaimed else 0 }
+}
+
+// Places one series' part of a batch. `reclaimed` is none until reservations have been taken back.
+fn Catalog.append(
+  edit self,
+  name: Str,
+  arrivals: Arrivals,
+  edit space: Space,
+  edit reclaimed: Int?,
+  batch: ProofOnly<Batch>,
+  saved: ProofOnly<Catalog>,
+) -> Step {
+  proved require batch.by_series.has(name)
+    and batch.readings_of(name).size == arrivals.readings.size
+  proved require reclaimed is none or idle_reserve_nothing(@series, @clock, @settings)
+  proved require growth.offers_every_spare_cell(space, batch, saved, self)
+    and saved.end <= space.end
+  proved require @has_not_grown(name, saved)
+
+  claim @settings == old @settings and @end == old @end and space.end >= old space.end
+  claim result.appends(arrivals, (old self).history(name), @history(name))
+  claim every other: Text {
+    @last_time(other) == (old self).last_time(other)
+      and (other == name
+        or @history(other) == (old self).history(other) and @has_not_grown(other, old self))
+  }
+
+  claim if reclaimed is none {
+    old reclaimed is none and space.end == old space.end
+  } else {
+    idle_reserve_nothing(@series, @clock, @settings)
+  }
+
+  claim growth.offers_every_spare_cell(space, batch, saved, self)
+  claim if space.end > old space.end { growth.grew_for(name, space.end, batch, saved, self) }
+  claim every other: Text {
+    if old reclaimed is not none
+        and other != name
+        and growth.grew_for(other, space.end, batch, saved, old self) {
+      growth.grew_for(other, space.end, batch, saved, self)
+    }
+  }
+
+  count = arrivals.readings.size
+  placement = @place(name, count, edit space, edit reclaimed, batch, saved)
+  spec placed = self
+  spec size = @series[name].layout.suitable_size(count, @settings.max_runs, placement)
+  step = @series[name].append(arrivals, placement)
+  prove every other: Text {
+    other == name or @series.get(other) == placed.series.get(other)
+  }
+
+  prove every cell: Int {
+    growth.is_spare(cell, batch, saved, placed) or not growth.is_spare(cell, batch, saved, self)
+  }
+
+  prove every cell: Int {
+    if placed.series[name].layout.gains_page_of(cell, placement) { @has_page_of(name, cell) }
+  }
+
+  prove size <= growth.suitable_size(name, batch, saved, self)
+  proof growth.stretches_only_shrink(
+    size,
+    growth.suitable_size(name, batch, saved, self),
+    batch,
+    saved,
+    placed,
+    self,
+  )
+  prove every other: Text {
+    if other != name and growth.grew_for(other, space.end, batch, saved, placed) {
+      growth.grew_for(other, space.end, batch, saved, self)
+    }
+  } by {
+    spec wanted = growth.suitable_size(other, batch, saved, placed)
+    prove wanted == growth.suitable_size(other, batch, saved, self)
+    growth.stretches_only_shrink(wanted, wanted, batch, saved, placed, self)
+  }
+
+  step
+}
+
+// Takes room that's free, or else room from the idle series, or else makes the file longer.
+fn Catalog.place(
+  edit self,
+  name: Str,
+  count: Cells,
+  edit space: Space,
+  edit reclaimed: Int?,
+  batch: ProofOnly<Batch>,
+  saved: ProofOnly<Catalog>,
+) -> Placement {
+  proved require count > 0
+  proved require reclaimed is none or idle_reserve_nothing(@series, @clock, @settings)
+  proved require growth.offers_every_spare_cell(space, batch, saved, self)
+    and saved.end <= space.end
+
+  claim @settings == old @settings
+    and @end == old @end
+    and space.end >= old space.end
+    and @series.has(name)
+  claim old reclaimed is none or identical(self, old self)
+  claim every other: Text {
+    @last_time(other) == (old self).last_time(other)
+      and @history(other) == (old self).history(other)
+      and @has_not_grown(other, old self)
+  }
+
+  claim if reclaimed is none {
+    old reclaimed is none and space.end == old space.end
+  } else {
+    idle_reserve_nothing(@series, @clock, @settings)
+  }
+
+  // The series gets no run too many, and no reservation if it's idle.
+  claim result is not :start_run(_) or @series[name].layout.runs.size < @settings.max_runs
+  claim if @series[name].is_idle(@clock, @settings) {
+    result is :fits or @series[name].layout.room_after(count, result) < page_cells
+  }
+
+  claim every cell in 0..space.end {
+    space.is_free(cell)
+      or not growth.is_spare(cell, batch, saved, self)
+      or @series[name].layout.gains_page_of(cell, result)
+  }
+
+  claim if space.end > old space.end {
+    had = @series[name].layout
+    had.gains_page_of(space.end - 1, result)
+      and not growth.has_spare_stretch(
+        had.suitable_size(count, @settings.max_runs, result),
+        batch,
+        saved,
+        self,
+      )
+  }
+
+  // Each try makes a new request, since this series may be among those that are reclaimed.
+  if @request(name, count).place(edit space) is some(placement) { return placement }
+  if reclaimed is none {
+    reclaimed = reclaim(edit @series, @clock, @settings, edit space)
+    prove every other: Text { @has_not_grown(other, old self) }
+    prove every other: Text {
+      every cell: Int {
+        if (old self).has_page_of(other, cell) { @has_page_of(other, cell) or space.is_free(cell) }
+      }
+    }
+
+    prove growth.offers_every_spare_cell(space, batch, saved, self)
+    if @request(name, count).place(edit space) is some(placement) { return placement }
+  }
+
+  spec full = space
+  placement = @request(name, count).place_in_longer_file(edit space)
+  proof growth.no_gap_means_no_stretch(
+    full,
+    @series[name].layout.suitable_size(count, @settings.max_runs, placement),
+    batch,
+    saved,
+    self,
+  )
+  placement
 }
 
 // Every series in the batch is observed before any is placed, so that one that has woken up doesn't
@@ -240,6 +432,12 @@ pub fn Catalog.add(edit self, batch: Batch) -> Plan {
 fn Catalog.observe(edit self, batch: Batch) {
   proved require not @finds_late(batch)
   claim @end == old @end and @settings == old @settings
+  claim every name: Text {
+    @would_move(name) == (old self).would_move(name) and every cell: Int {
+      @has_page_of(name, cell) == (old self).has_page_of(name, cell)
+    }
+  }
+
   claim every name: Text {
     @history(name) == (old self).history(name)
       and @last_time(name)
@@ -260,6 +458,7 @@ fn Catalog.observe(edit self, batch: Batch) {
 // A series that stopped early in a long batch is idle already, and reserves nothing.
 fn Catalog.request(self, name: Str, count: Cells) -> Request {
   claim result.layout == @series[name].layout and result.count == count
+  claim result.max_runs == @settings.max_runs
   claim if @series[name].is_idle(@clock, @settings) { result.reservation == 0 }
 
   one = @series[name]
@@ -291,6 +490,22 @@ fn reclaim(
   }
 
   claim every name: Text { series.has(name) == (old series).has(name) }
+
+  // Every page that a series loses is free for the rest of the batch.
+  claim space.end == old space.end
+  claim every cell: Int { space.is_free(cell) or not (old space).is_free(cell) }
+  claim every name, was in old series {
+    series.get(name) is some(now)
+      and now.layout.runs.size == was.layout.runs.size
+      and now.layout.is_shared() == was.layout.is_shared()
+      and every cell: Int {
+        if was.layout.has_page_of(cell) {
+          now.layout.has_page_of(cell) or space.is_free(cell)
+        } else {
+          not now.layout.has_page_of(cell)
+        }
+      }
+  }
 
   var freed = 0
   for _, edit one in series {

@@ -115,7 +115,11 @@ pub fn Layout.reserved(self) -> Cells {
 
 // Gives up the reservation, and returns where it was.
 pub fn Layout.trim(edit self) -> Span? {
-  claim not @has_empty_page()
+  claim not @has_empty_page() and @is_shared() == (old self).is_shared()
+  claim every cell: Int {
+    (old self).has_page_of(cell) == (@has_page_of(cell) or result is some(span) and span.has(cell))
+  }
+
   claim @cells() == (old self).cells() and @runs.size == old @runs.size
 
   size = @reserved()
@@ -142,6 +146,21 @@ pub spec fn Layout.room_after(self, count: Int, placement: Placement) -> Int {
   }
 }
 
+// A series that's in a slot, or has all of its runs, takes its readings along to a new run.
+pub spec fn Layout.would_move(self, max_runs: Int) -> Bool {
+  @is_shared() or @runs.size >= max_runs
+}
+
+// The readings that a new run would have to hold.
+pub spec fn Layout.readings_to_place(self, count: Int, max_runs: Int) -> Int {
+  if @would_move(max_runs) { @cells().size + count } else { count - @room() }
+}
+
+// A new run of this size could stand in for the placement, with half as much room to spare.
+pub spec fn Layout.suitable_size(self, count: Int, max_runs: Int, placement: Placement) -> Int {
+  in_pages(@readings_to_place(count, max_runs) + @room_after(count, placement) / 2)
+}
+
 pub fn Layout.append(edit self, count: Cells, placement: Placement) -> Transfer {
   require count > 0
 
@@ -155,6 +174,14 @@ pub fn Layout.append(edit self, count: Cells, placement: Placement) -> Transfer 
 
   claim @cells().size == (old self).cells().size + count
   claim @room() == (old self).room_after(count, placement)
+  claim @runs.last() is some(last) and last.used >= count - (old self).room()
+  claim every cell: Int {
+    if (old self).gains_page_of(cell, placement)
+        or placement is not :relocate(_) and (old self).has_page_of(cell) {
+      @has_page_of(cell)
+    }
+  }
+
   claim @runs.size == match placement {
     :fits | :extend(_) => old @runs.size
     :start_run(_) => old @runs.size + 1

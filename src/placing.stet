@@ -38,15 +38,7 @@ pub spec fn Request.is_met_by(self, placement: Placement) -> Bool {
     and (placement is :fits or @layout.room_after(@count, placement) < @reservation + page_cells)
 }
 
-// The readings that a new run would have to hold. A series that's in a slot, or has all of its
-// runs, takes its old ones along.
-pub spec fn Request.readings_to_place(self) -> Int {
-  if @layout.is_shared() or @layout.runs.size >= @max_runs {
-    @layout.cells().size + @count
-  } else {
-    @count - @layout.room()
-  }
-}
+spec fn Request.readings_to_place(self) -> Int { @layout.readings_to_place(@count, @max_runs) }
 
 spec fn Request.can_extend_in(self, space: Space) -> Bool {
   @extension_start() is some(start) and space.gap_at(start) >= @shortfall()
@@ -153,6 +145,8 @@ pub fn Request.place_in_longer_file(self, edit space: Space) -> Placement {
   proved require not @has_room_in(space)
   claim @is_met_by(result)
   claim space.end > old space.end
+  claim @layout.suitable_size(@count, @max_runs, result) > 0
+  claim not (old space).has_gap_of(@layout.suitable_size(@count, @max_runs, result))
 
   // The series gets all of the new pages, so the file grows by no more than it needs.
   claim every cell in 0..space.end {

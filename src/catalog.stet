@@ -44,6 +44,7 @@ fn Series.new(start: Moment) -> Series {
 // that, the series is being filled in, and counts as active now.
 fn Series.observe(edit self, arrivals: Arrivals, clock: Moment) {
   claim @layout == old @layout and @checksum == old @checksum
+  claim @active_at == max(arrivals.last_time(), clock)
   claim @pace.last_time() == max((old @pace).last_time(), arrivals.last_time())
 
   // A new series' pace already has its first reading.
@@ -174,6 +175,32 @@ pub spec fn Catalog.last_time(self, name: Str) -> Moment? {
   (try @series.get(name)).pace.last_time()
 }
 
+spec fn Catalog.active_at(self, name: Str) -> Moment? { (try @series.get(name)).active_at }
+
+// The clock has moved on to the batch's newest reading. The batch's series, and no others, have
+// become active: at their last reading, or by the old clock if that's later.
+spec fn Catalog.has_noted(self, batch: Batch, was: Catalog) -> Bool {
+  @clock >= was.clock
+    and (every _, arrivals in batch.by_series { arrivals.last_time() <= @clock })
+    and (@clock == was.clock
+      or any _, arrivals in batch.by_series { arrivals.last_time() == @clock })
+    and every name: Text {
+      @active_at(name)
+        == if batch.by_series.get(name) is some(arrivals) {
+          some(max(arrivals.last_time(), was.clock))
+        } else {
+          was.active_at(name)
+        }
+    }
+}
+
+// A series that isn't idle is just as it is in `was`.
+spec fn Catalog.leaves_alone(self, name: Str, was: Catalog) -> Bool {
+  if was.series.get(name) is some(one) {
+    one.is_idle(@clock, @settings) or @series.get(name) == one
+  }
+}
+
 pub spec fn Catalog.finds_late(self, batch: Batch) -> Bool {
   any name, arrivals in batch.by_series {
     @last_time(name) is some(last) and arrivals.first_time() <= last
@@ -212,6 +239,10 @@ pub fn Catalog.add(edit self, batch: Batch) -> Plan {
 
   claim never uses Space.grow except [Request.place_in_longer_file]
 
+  // Idleness goes by the readings, and a series that's only waiting for its next one loses no room.
+  claim if succeeds { @has_noted(batch, old self) }
+  claim every name: Text { batch.by_series.has(name) or @leaves_alone(name, old self) }
+
   // The file doesn't grow while an idle series has a page in reserve.
   claim if @end > old @end { idle_reserve_nothing(@series, @clock, @settings) }
 
@@ -244,6 +275,12 @@ pub fn Catalog.add(edit self, batch: Batch) -> Plan {
       space.end == @end
     } else {
       idle_reserve_nothing(@series, @clock, @settings)
+    }
+
+    invariant @clock == observed.clock
+    invariant every other: Text {
+      @active_at(other) == observed.active_at(other)
+        and (batch.by_series.has(other) or @leaves_alone(other, observed))
     }
 
     invariant growth.offers_every_spare_cell(space, batch, saved, self)
@@ -283,6 +320,12 @@ fn Catalog.append(
   proved require @has_not_grown(name, saved)
 
   claim @settings == old @settings and @end == old @end and space.end >= old space.end
+  claim @clock == old @clock
+  claim every other: Text {
+    @active_at(other) == (old self).active_at(other)
+      and (other == name or @leaves_alone(other, old self))
+  }
+
   claim result.appends(arrivals, (old self).history(name), @history(name))
   claim every other: Text {
     @last_time(other) == (old self).last_time(other)
@@ -365,6 +408,11 @@ fn Catalog.place(
     and space.end >= old space.end
     and @series.has(name)
   claim old reclaimed is none or identical(self, old self)
+  claim @clock == old @clock
+  claim every other: Text {
+    @active_at(other) == (old self).active_at(other) and @leaves_alone(other, old self)
+  }
+
   claim every other: Text {
     @last_time(other) == (old self).last_time(other)
       and @history(other) == (old self).history(other)
@@ -431,6 +479,11 @@ fn Catalog.place(
 // lose its reservation to an earlier one.
 fn Catalog.observe(edit self, batch: Batch) {
   proved require not @finds_late(batch)
+  claim @has_noted(batch, old self)
+  claim every name: Text {
+    batch.by_series.has(name) or @series.get(name) == (old @series).get(name)
+  }
+
   claim @end == old @end and @settings == old @settings
   claim every name: Text {
     @would_move(name) == (old self).would_move(name) and every cell: Int {
@@ -450,6 +503,22 @@ fn Catalog.observe(edit self, batch: Batch) {
 
   clock_before = @clock
   for name, arrivals in batch.by_series {
+    invariant @clock >= clock_before
+    invariant every other, seen in batch.by_series {
+      _rest.has(other) or seen.last_time() <= @clock
+    }
+
+    invariant @clock == clock_before
+      or any _, seen in batch.by_series { seen.last_time() == @clock }
+    invariant every other: Text {
+      @active_at(other)
+        == if batch.by_series.get(other) is some(seen) and not _rest.has(other) {
+          some(max(seen.last_time(), clock_before))
+        } else {
+          (old self).active_at(other)
+        }
+    }
+
     @series.get_or_insert(name, Series.new(arrivals.first_time())).observe(arrivals, clock_before)
     @clock = max(@clock, arrivals.last_time())
   }
@@ -486,6 +555,7 @@ fn reclaim(
     series.get(name) is some(now)
       and now.history() == was.history()
       and now.pace == was.pace
+      and now.active_at == was.active_at
       and (was.is_idle(clock, settings) or now == was)
   }
 

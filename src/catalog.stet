@@ -354,16 +354,9 @@ fn Catalog.append(
   spec placed = self
   spec size = @series[name].layout.suitable_size(count, @settings.max_runs, placement)
   step = @series[name].append(arrivals, placement)
-  prove every other: Text {
-    other == name or @series.get(other) == placed.series.get(other)
-  }
 
   prove every cell: Int {
     growth.is_spare(cell, batch, saved, placed) or not growth.is_spare(cell, batch, saved, self)
-  }
-
-  prove every cell: Int {
-    if placed.series[name].layout.gains_page_of(cell, placement) { @has_page_of(name, cell) }
   }
 
   prove size <= growth.suitable_size(name, batch, saved, self)
@@ -381,7 +374,6 @@ fn Catalog.append(
     }
   } by {
     spec wanted = growth.suitable_size(other, batch, saved, placed)
-    prove wanted == growth.suitable_size(other, batch, saved, self)
     growth.stretches_only_shrink(wanted, wanted, batch, saved, placed, self)
   }
 
@@ -503,6 +495,8 @@ fn Catalog.observe(edit self, batch: Batch) {
 
   clock_before = @clock
   for name, arrivals in batch.by_series {
+    // The prover can find this one by itself, but only slowly.
+    invariant every other: Text { @history(other) == (old self).history(other) }
     invariant @clock >= clock_before
     invariant every other, seen in batch.by_series {
       _rest.has(other) or seen.last_time() <= @clock

@@ -39,10 +39,6 @@ pub proof fn fills_in_turn(
   claim (contents(image, cells[..done + size]) == first + second)
     == (contents(image, cells[..done]) == first
       and contents(image, cells[done..][..size]) == second)
-
-  prove cells[..done + size] == cells[..done] + cells[done..][..size]
-
-  contents_of_joined(image, cells[..done], cells[done..][..size])
 }
 
 pub proof fn copies_in_turn(to: [Int], first: [Int], second: [Int]) {
@@ -55,14 +51,6 @@ pub proof fn copies_in_turn(to: [Int], first: [Int], second: [Int]) {
     }
   } by {
     contents_of_joined(before, first, second)
-    fills_in_turn(
-      after,
-      to,
-      first.size,
-      second.size,
-      contents(before, first),
-      contents(before, second),
-    )
   }
 }
 
@@ -74,7 +62,5 @@ pub proof fn copies_then_fills(to: [Int], from: [Int], added: [u8]) {
         == (contents(after, to[..from.size]) == contents(before, from)
           and contents(after, to[from.size..]) == added)
     }
-  } by {
-    fills_in_turn(after, to, from.size, to.size - from.size, contents(before, from), added)
   }
 }

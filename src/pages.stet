@@ -16,8 +16,6 @@ fn read_span(file: io.File, span: Span) -> List<u8> {
   claim if succeeds { result.size == span.size * cell_bytes }
   claim every held: List<u8> {
     if succeeds and io.holds(file.name, held) { result == contents(held, cells_of([span])) }
-  } by {
-    image.contents_of_range(held, span.start, span.size)
   }
 
   claim every held: List<u8> {
@@ -63,13 +61,6 @@ pub fn fetch(file: io.File, spans: [Span]) -> Fetched {
       == range_list(1, i).count(at => spans[at].start != spans[at - 1].start + spans[at - 1].size)
     invariant every held: List<u8> {
       if io.holds(file.name, held) { fetched.cells == contents(held, cells_of(spans[..i])) }
-    }
-
-    prove every held: List<u8> {
-      contents(held, cells_of(spans[..i + 1]))
-        == contents(held, cells_of(spans[..i])) + contents(held, cells_of([span]))
-    } by {
-      image.contents_of_joined(held, cells_of(spans[..i]), cells_of([span]))
     }
 
     if i > 0 and span.start != spans[i - 1].end() { fetched.jumps += 1 }
@@ -252,7 +243,6 @@ fn Target.copy_from(edit self, file: io.File, source: Span) {
     chunk = Span { start: source.start + done, size: min(source.size - done, chunk_cells) }
     @write(file, read_span(file, chunk))
     spec copied = range_list(source.start, source.start + done)
-    prove range_list(source.start, source.start + done + chunk.size) == copied + cells_of([chunk])
     proof image.copies_in_turn(places, copied, cells_of([chunk]))
     done += chunk.size
   }

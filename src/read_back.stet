@@ -42,16 +42,6 @@ pub spec fn has_added(
 pub proof fn survives_a_kill(saved: Catalog, before: [u8], after: [u8], name: Str) {
   require keeps_readings(saved, before, after)
   claim stored(saved, after, name) == stored(saved, before, name)
-
-  prove every cell in saved.history(name).cells {
-    any run in saved.series[name].layout.runs { run.start <= cell < run.start + run.used }
-  }
-
-  prove every cell in saved.history(name).cells {
-    every at in cell * cell_bytes..(cell + 1) * cell_bytes {
-      not saved.has_no_reading_in(at, at + 1)
-    }
-  }
 }
 
 // Once every step is written, the new catalog reads the old readings and then the new ones.
@@ -73,11 +63,12 @@ pub proof fn survives_the_switch(
       and (is_intact(next, after, name) or not is_intact(saved, before, name))
   } by {
     survives_a_kill(saved, before, after, name)
+
+    // The checksum is carried on over the new readings, and never worked out again.
     crc.crc32_of_concatenation(0, stored(saved, before, name), encoded(batch.readings_of(name)))
     if batch.by_series.entry_list().find_where(entry => entry.key == name) is some(i) {
       step = plan.steps[i]
       prove step.appends(batch.by_series[name], saved.history(name), next.history(name))
-      prove pages.is_written(step, before, after)
       image.contents_of_joined(after, saved.history(name).cells, cells_of(step.transfer.target))
     }
   }

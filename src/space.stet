@@ -57,7 +57,6 @@ fn Gaps.last_before(self, limit: Int) -> Span? {
     @size_at(start) == 0 or result is some(gap) and start <= gap.start
   }
 
-  proof @by_start.is_ascending_when_valid()
   gap = try @by_start.iter().less_than(limit).descending().first()
   Span { start: gap.key, size: gap.value }
 }
@@ -98,7 +97,6 @@ pub proof fn free_stretch_is_in_a_gap(space: Space, start: Int, size: Int) {
   require size > 0 and every cell in start..start + size { space.is_free(cell) }
   claim space.has_gap_of(size)
 
-  prove space.is_free(start)
   prove every at: Int {
     if at <= start < at + space.gaps.size_at(at) { not space.is_free(at + space.gaps.size_at(at)) }
   }

@@ -25,29 +25,14 @@ spec fn entries_are_apart(entries: [MapEntry<Text, Series>]) -> Bool {
   }
 }
 
-proof fn joined_lists_are_apart(first: [Run], second: [Run]) {
-  claim list_is_apart(first + second)
-    == (list_is_apart(first) and list_is_apart(second) and lists_are_apart(first, second))
-
-  both = first + second
-  prove every i in 0..first.size { both[i] == first[i] }
-  prove every i in 0..second.size { both[first.size + i] == second[i] }
-}
-
 proof fn all_runs_are_apart(entries: [MapEntry<Text, Series>]) {
   claim list_is_apart(all_runs(entries)) == entries_are_apart(entries)
 
   if entries.last() is some(last) {
     earlier = entries[..entries.size - 1]
     all_runs_are_apart(earlier)
-    prove all_runs(entries) == all_runs(earlier) + last.value.layout.runs
-    joined_lists_are_apart(all_runs(earlier), last.value.layout.runs)
     prove lists_are_apart(all_runs(earlier), last.value.layout.runs) == every entry in earlier {
       lists_are_apart(entry.value.layout.runs, last.value.layout.runs)
     }
   }
-}
-
-proof fn entries_match_names(catalog: Catalog) {
-  claim entries_are_apart(catalog.series.entry_list()) == runs_are_apart(catalog)
 }

@@ -220,6 +220,7 @@ pub fn Catalog.runs(self) -> List<Run> {
 }
 
 pub fn Catalog.add(edit self, batch: Batch) -> Plan {
+  // Each series ends with its old readings and then its new ones, once the plan has been written.
   claim if succeeds { result.adds(batch, old self, self) }
   claim @settings == old @settings and @end >= old @end
 
@@ -303,6 +304,7 @@ pub fn Catalog.add(edit self, batch: Batch) -> Plan {
 }
 
 // Places one series' part of a batch. `reclaimed` is none until reservations have been taken back.
+// Its claims are the steps toward those of `add`, whose batch and starting catalog it's given.
 fn Catalog.append(
   edit self,
   name: Str,

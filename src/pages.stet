@@ -92,6 +92,11 @@ pub fn prepare(file: io.File, committed: Cells, end: Cells) {
 
   claim every io.File.write_at(_, at, _) returned _ { committed * cell_bytes <= at }
 
+  // The file reaches its new size.
+  claim if succeeds and end > committed {
+    any io.File.write_at(_, at, data) returned _ { at + data.size == end * cell_bytes }
+  }
+
   size = file.size()
   if size < committed * cell_bytes { fail TooShort {} }
   if size > committed * cell_bytes { file.resize(committed * cell_bytes) }

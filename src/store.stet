@@ -158,6 +158,7 @@ pub fn add(folder: Path, batch: Batch) -> Plan {
 fn commit(folder: Path, saved: Catalog, next: Catalog, plan: Plan, batch: ProofOnly<Batch>) {
   proved require audit.is_well_formed(saved) and plan.adds(batch, saved, next)
 
+  // This is the first claim of `add`, and the only use of `batch`.
   claim before save_catalog(_, _) {
     every before: List<u8> {
       every after: List<u8> {

@@ -155,6 +155,7 @@ pub fn Request.place_in_longer_file(self, edit space: Space) -> Placement {
 
   claim every cell in old space.end..space.end { @layout.gains_page_of(cell, result) }
 
+  // allow(slow-guard): its check is one lookup in a sorted map
   space.grow(@needed_at_end(space))
   @place(edit space) else panic("the file has grown by enough")
 }

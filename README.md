@@ -58,21 +58,46 @@ that's being read, is held in memory at about 32 bytes for each reading.
 
 ## What's proved, checked and tested
 **Proved**
+- Wherever `add` is killed, it hasn't written over or cut off a byte of a stored reading, so the old
+  catalog reads every series as it did.
+- By the catalog that `add` saves, every series has its old readings and then its new ones, in order,
+  whether or not it moved. A series that matched its checksum still does.
+- `add` takes the lock and syncs the store's folder before it writes. It saves the new catalog only
+  after every write and then a sync of the pages have succeeded, and reports success only after that.
+  A saved catalog loads again unchanged. Only `init` and `add` change a store's files.
+- A batch is refused as late exactly when one of its readings isn't after its series' last.
+- A read fetches the series' readings in order, and reports the number of jumps that it made. It
+  refuses a series whose bytes and file are intact only if the disk fails. A reading's 16 bytes decode
+  to the same time and value.
 - No series has more runs than the store allows.
-- If a batch makes the file longer, no idle series is left with an empty page. Taking reservations
-  back loses no reading, and takes nothing from a series that isn't idle. Keeping track of when each
-  series was last active, and reusing the pages that were taken back, are only tested.
-- When a series grows, its readings either stay where they are or are all listed for copying, in
-  order, and the new ones get the places after them. Carrying out those writes is only tested.
-- A batch replaces the catalog only after all of its writes and then a sync have succeeded, and it
-  succeeds only if the catalog was saved.
+- If a batch makes the file longer, no idle series is left with an empty page. The file then ends with
+  a series of that batch, and no stretch of the old file that's still unused, counting the pages
+  taken back, would have held that series' new run with half its spare room. Pages that the batch's
+  own series had don't count as unused there. Each time that the file grows, the allocator has no
+  slot, extension or gap that suits, and all of the new pages go to the series that needed them.
+- A series is idle just as NOTES.md says, and one that's neither idle nor in the batch loses no room.
+
+**Where the proofs stop**
+- They assume that the file holds what was written to it and nothing else changes it, that a sync
+  makes writes durable, and that `io.save` replaces the catalog whole. They put the calls in a safe
+  order, but have no model of a power cut.
+- They start from the parsed batch and end at the bytes that are read. Parsing lines and printing
+  readings are only tested.
+- They show that the lock is taken. That it's held to the end, and keeps others out, is only tested.
+- They cover the calls that return, and don't rule out a panic. The checks below stop a bad plan with
+  one, so that a valid batch gets through them is only tested.
 
 **Checked on every call**
-- Before a batch is written: none of its readings or copies lands on a stored reading, and no two
-  runs overlap. The first of those checks is proved to miss nothing.
-- Before a series is printed: it matches its checksum. The catalog has a checksum too.
+- Before a batch is written: none of its readings or copies lands on a stored reading or on another
+  of its writes. In every catalog that's loaded or saved, each run is inside the file and no cell is in
+  two runs. It's proved that these checks are made and miss nothing. The allocator isn't proved to
+  pass them, and the first two items above rely on them.
+- Before pages are given back: they aren't free already, and no gap ends just in front of them.
+- Before a series is printed: it matches its checksum. The catalog has a checksum too. It's proved
+  that neither check is skipped, but a CRC-32 misses about one random change in four billion.
 
 **Only tested**
-- Series read back complete and in order, and batches are whole or absent, after a kill, a power cut
-  or a disk error at each file operation of each kind of placement. Real kills are tried too.
-- The count of jumps, the size of reservations, parsing, and commands that run at the same time.
+- What a store holds after a kill, a power cut or a disk error at each file operation of each kind of
+  placement, on a simulated disk. Real kills are tried too.
+- The size of reservations, which gap is chosen, that a shared page's free slots are all found, the
+  text of `list` and `stats`, and commands that run at the same time.

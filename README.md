@@ -74,15 +74,16 @@ that's being read, is held in memory at about 32 bytes for each reading.
   a series of that batch, and no stretch of the old file that's still unused, counting the pages
   taken back, would have held that series' new run with half its spare room. Pages that the batch's
   own series had don't count as unused there. Each time that the file grows, the allocator has no
-  slot, extension or gap that suits, and all of the new pages go to the series that needed them.
+  slot, extension or gap that suits, and all of the new pages go to the series that needed them, or
+  become the shared page for its slot.
 - A series is idle just as NOTES.md says, and one that's neither idle nor in the batch loses no room.
 
 **Where the proofs stop**
 - They assume that the file holds what was written to it and nothing else changes it, that a sync
   makes writes durable, and that `io.save` replaces the catalog whole. They put the calls in a safe
   order, but have no model of a power cut.
-- They start from the parsed batch and end at the bytes that are read. Parsing lines and printing
-  readings are only tested.
+- They start from the parsed batch and end at the bytes that are read. Parsing lines, and printing
+  readings and counts, are only tested.
 - They show that the lock is taken. That it's held to the end, and keeps others out, is only tested.
 - They cover the calls that return, and don't rule out a panic. The checks below stop a bad plan with
   one, so that a valid batch gets through them is only tested.

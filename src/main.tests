@@ -22,6 +22,13 @@ test "readings from a file and from standard input read back in order" with scen
   })
 }
 
+test "files that begin with a byte-order mark can be joined into one batch" with scenarios {
+  with_store("", () => {
+    add_lines("\u{feff}{lines("a", 0, 2)}\u{feff}{lines("a", 2, 4)}")
+    expect succeed("read db a").stdout == history("a", 4)
+  })
+}
+
 test "each further run costs a jump, until a move joins them" with scenarios {
   with_store("--max-runs 3 --reserve-days 1", () => {
     for round, jumps in ["0 jumps", "1 jump", "2 jumps", "0 jumps"] {

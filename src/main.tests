@@ -29,6 +29,35 @@ test "files that begin with a byte-order mark can be joined into one batch" with
   })
 }
 
+// A file as some program might export it, with readings of one series.
+data Export { has_mark: Bool, has_crlf: Bool, has_blank_line: Bool, is_of_b: Bool, count: Few }
+type Few = Int where 0 <= it <= 2
+type Exports = List<Export> where it.size <= 4
+
+fn Export.contents(self, from: Int) -> Text {
+  var text = if @has_mark { "\u{feff}" } else { "" }
+  if @has_blank_line { text.add("\n") }
+  text.add(lines(if @is_of_b { "b" } else { "a" }, from, from + @count))
+  if @has_crlf { text.replace("\n", "\r\n") } else { text }
+}
+
+test "joined files add the same readings as they do one at a time" (exports: Exports)
+    with scenarios {
+  with_store("", () => {
+    _ = succeed("init apart")
+    var joined = ""
+    for i, export in exports {
+      _ = succeed("add apart", export.contents(2 * i))
+      joined.add(export.contents(2 * i))
+    }
+
+    add_lines(joined)
+    for name in ["a", "b"] {
+      expect run_command("read db {name}") == run_command("read apart {name}")
+    }
+  })
+}
+
 test "each further run costs a jump, until a move joins them" with scenarios {
   with_store("--max-runs 3 --reserve-days 1", () => {
     for round, jumps in ["0 jumps", "1 jump", "2 jumps", "0 jumps"] {

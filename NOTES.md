@@ -23,7 +23,8 @@
 7. The number of jumps that a read reports is the number that it made.
 
 ## Other rules
-- A name is one word of UTF-8 with no control characters, and case matters. Blank lines are skipped.
+- A name is one word of UTF-8 with no control characters, and case matters. Blank lines are skipped,
+  and so is a byte-order mark at the start of any line.
 - A time is kept to the microsecond and printed in UTC. A value is kept as the nearest 64-bit float,
   and has to be finite.
 - A series whose first batch is larger than a slot skips the shared page. A slot counts as a run.

@@ -5,6 +5,8 @@ import ./readings { Reading, encoded }
 // This allows for a robot whose clock is set to the wrong time zone.
 const max_time_ahead = 24h
 
+const byte_order_mark = "\u{feff}"
+
 // What a batch holds for one series, oldest first.
 pub type Arrivals { pub readonly readings: List<Reading> }
   claim @readings.size > 0
@@ -62,7 +64,10 @@ pub fn Batch.add(edit self, name: Str, reading: Reading) {
 }
 
 pub fn Batch.add_line(edit self, line: [u8], now: Moment) {
-  text = line.utf8() else fail LineError.not_utf8
+  var text = line.utf8() else fail LineError.not_utf8
+
+  // Files that were joined may each bring a mark, even the empty ones.
+  while text.strip_prefix(byte_order_mark) is some(rest) { text = rest }
   if text.is_blank() { return }
   [name, time_text, value_text] = text.words().list() else fail LineError.wrong_fields
   if name.chars.any(c => c.is_unsafe_to_print()) { fail LineError.bad_name }

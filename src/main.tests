@@ -174,7 +174,18 @@ test "a file of pages that was cut short isn't added to, and what's left still r
     write_file("db/pages", contents_of("db/pages")[..4100])
     expect succeed("read db a").stdout == history("a", 2)
     expect run_command("read db b") == failure(4, "the series b is damaged")
-    expect run_command(each("add db", "check db"))
-      == failure(4, "the file of pages has been cut short")
+    cut_short = failure(4, "the file of pages has been cut short")
+    expect run_command("add db") == cut_short
+    expect run_command("check db") == CommandResult { ..cut_short, stdout: "b\n" }
+  })
+}
+
+test "a store that has lost its file of pages is damaged" with scenarios {
+  with_store("", () => {
+    add_lines(lines("a", 0, 2))
+    remove_file("db/pages")
+    for command in ["add db", "read db a", "list db", "stats db", "check db"] {
+      expect run_command(command) == failure(4, "the file of pages is missing")
+    }
   })
 }

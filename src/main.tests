@@ -189,3 +189,34 @@ test "a store that has lost its file of pages is damaged" with scenarios {
     }
   })
 }
+
+data Harm { flipped_at: u16?, cut_at: u16?, is_removed: Bool }
+
+test "whatever the damage, check exits with 4 and names just the series that can't be read" (
+  harm: Harm,
+) with scenarios {
+  counts = [("a", 2), ("b", 300), ("c", 30), ("d", 100)]
+  with_store("", () => {
+    for (name, count) in counts { add_lines(lines(name, 0, count)) }
+    size = contents_of("db/pages").size
+    if harm.flipped_at is some(at) { flip_bit("db/pages", Int(at) % size) }
+    if harm.cut_at is some(at) {
+      write_file("db/pages", contents_of("db/pages")[..Int(at) % size])
+    }
+
+    if harm.is_removed { remove_file("db/pages") }
+
+    var unreadable = ""
+    for (name, count) in counts {
+      found = run_command("read db {name}")
+      if found.exit_code != 0 { unreadable.add("{name}\n") }
+      expect (found.exit_code, found.stdout) == (0, history(name, count))
+        or (found.exit_code, found.stdout) == (4, "")
+    }
+
+    // A store that has lost the whole file can't be opened, so only that is reported.
+    checked = run_command("check db")
+    expect checked.stdout == if harm.is_removed { "" } else { unreadable }
+    expect checked.exit_code == if unreadable == "" and harm.cut_at is none { 0 } else { 4 }
+  })
+}

@@ -102,6 +102,7 @@ fn report_store_error(error: StoreError) -> u8 {
     :already_exists => report(:refused, "that folder already has a store's files")
     :no_such_series(name) => report(:refused, "there's no series named {name}")
     :damaged_catalog => report(:damaged, "the catalog is damaged or missing")
+    :missing_pages => report(:damaged, "the file of pages is missing")
     :damaged_series(name) => report(:damaged, "the series {name} is damaged")
     :unconfirmed(cause) => report(:io_failed, "the batch may or may not be stored: {cause}")
   }

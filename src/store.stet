@@ -19,6 +19,7 @@ pub type StoreError =
   | already_exists
   | no_such_series(Text)
   | damaged_catalog
+  | missing_pages
   | damaged_series(Text)
   | unconfirmed(io.Error)  // Saving the catalog failed, perhaps after it had been replaced.
 
@@ -220,7 +221,10 @@ fn commit(folder: Path, saved: Catalog, next: Catalog, plan: Plan, batch: ProofO
     panic("a batch was placed on top of other readings, so none of it was written")
   }
 
-  file = io.open_to_write(pages_path(folder), create: false)
+  file = io.open_to_write(pages_path(folder), create: false) catch io.Error { reason: :missing, .. } {
+    fail StoreError.missing_pages
+  }
+
   pages.prepare(file, saved.end, next.end)
   for i, step in plan.steps {
     invariant every io.File.write_at(_, at, data) returned _ {
@@ -267,7 +271,12 @@ pub fn open(folder: Path) -> Snapshot {
   }
 
   held = lock(folder, shared: true)
-  Snapshot { catalog: load_catalog(folder), file: io.open(pages_path(folder)), lock: held }
+  catalog = load_catalog(folder)
+  file = io.open(pages_path(folder)) catch io.Error { reason: :missing, .. } {
+    fail StoreError.missing_pages
+  }
+
+  Snapshot { catalog, file, lock: held }
 }
 
 pub fn Snapshot.read(self, name: Str) -> Fetched {

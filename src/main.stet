@@ -75,9 +75,10 @@ fn print_report(folder: Path, describe: fn(Catalog) -> Text) {
 }
 
 fn check(folder: Path) {
-  damaged = store.open(folder).find_damaged()
-  io.with_stdout(print => for name in damaged { print("{name}\n") })
-  if not damaged.is_empty() { fail FoundDamage { count: damaged.size } }
+  damage = store.open(folder).find_damage()
+  io.with_stdout(print => for name in damage.series { print("{name}\n") })
+  if damage.is_cut_short { fail pages.TooShort {} }
+  if not damage.series.is_empty() { fail FoundDamage { count: damage.series.size } }
   io.print_error("every series is intact")
 }
 

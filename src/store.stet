@@ -221,7 +221,10 @@ fn commit(folder: Path, saved: Catalog, next: Catalog, plan: Plan, batch: ProofO
     panic("a batch was placed on top of other readings, so none of it was written")
   }
 
-  file = io.open_to_write(pages_path(folder), create: false) catch io.Error { reason: :missing, .. } {
+  file = io.open_to_write(
+    pages_path(folder),
+    create: false,
+  ) catch io.Error { reason: :missing, .. } {
     fail StoreError.missing_pages
   }
 
@@ -313,17 +316,21 @@ pub fn Snapshot.read(self, name: Str) -> Fetched {
   fetched
 }
 
+// A file that's cut short may have lost only empty pages, and so no series.
+pub data Damage { series: List<Text>, is_cut_short: Bool }
+
 // Reads every series, and returns the names of those that are damaged.
-pub fn Snapshot.find_damaged(self) -> List<Text> {
+pub fn Snapshot.find_damage(self) -> Damage {
   claim if succeeds {
-    every name, _ in @catalog.series { result.has(name) or Snapshot.read(name: name) returned _ }
+    every name, _ in @catalog.series {
+      result.series.has(name) or Snapshot.read(name: name) returned _
+    }
   }
 
-  if @file.size() < @catalog.end * cell_bytes { fail pages.TooShort {} }
   var damaged = List<Text>()
   for name in @catalog.series.keys().sorted() {
     _ = @read(name) catch StoreError.damaged_series(_) { damaged.push(name) }
   }
 
-  damaged
+  Damage { series: damaged, is_cut_short: @file.size() < @catalog.end * cell_bytes }
 }

@@ -171,6 +171,13 @@ test "a series that wakes up in the batch that needs room keeps its reservation"
   expect farm.add(365, [("b", 200), ("a", 1)]).reclaimed == 0
 }
 
+test "a series that stops early in a long batch first uses the room that it has" {
+  var farm = farm_with_reservation()
+  _ = farm.add(60, [("b", 100), ("a", 200)], stops_early: "a")
+  expect farm.pages_of("a") == [(0, 4)] and farm.pages_of("b") == [(4, 1)]
+  expect farm.catalog.end == 5 * page_cells
+}
+
 test "a series that has lost its reservation grows again" {
   var farm = farm_with_reservation()
   _ = farm.add(30, [("b", 200)])

@@ -54,6 +54,17 @@ fn Farm.expect_fair_reclaiming(self, before: Catalog) {
   }
 }
 
+// A series gets no more pages, and isn't moved, until its run has filled.
+fn Farm.expect_room_is_used(self, before: Catalog) {
+  for name, was in before.series {
+    now = @catalog.series[name].layout
+    if now.count() <= was.layout.runs.sum(run => run.size) {
+      expect now.runs.map(run => run.start) == was.layout.runs.map(run => run.start)
+      expect now.runs.sum(run => run.size) <= was.layout.runs.sum(run => run.size)
+    }
+  }
+}
+
 // Adds a batch whose readings are spread evenly over some days, except that the series
 // `stops_early` has all of its own on the first. Once the writes are done, the old catalog has to
 // read the old histories, as it would after a kill, and the new one the new.
@@ -90,6 +101,7 @@ fn Farm.add(edit self, days: Int, counts: [(Str, Int)], stops_early: Str = "") -
   @expect_readable_by(catalog_before, expected_before)
   @expect_readable_by(@catalog, @expected)
   @expect_fair_reclaiming(catalog_before)
+  @expect_room_is_used(catalog_before)
   plan
 }
 

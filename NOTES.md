@@ -30,7 +30,8 @@
 - A series whose first batch is larger than a slot skips the shared page. A slot counts as a run.
 - A reservation is the whole pages that hold no reading. An idle series keeps its slot, or the rest
   of its last page, and keeps its reservation until the file would otherwise grow.
-- A series that's idle by the end of its own batch gets no new reservation.
+- A series that's idle by the end of its own batch gets no new reservation. If its readings fit in
+  the room that it has, it fills that before any is taken back.
 - Recent pace is measured over about the last 30 to 60 days of the series' own readings.
 - A gap suits a new run if it holds the readings and at least half of the reservation. So the file
   can grow while it has smaller gaps.

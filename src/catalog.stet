@@ -124,12 +124,13 @@ pub spec fn Step.appends(self, arrivals: Arrivals, was: History, now: History) -
     and now.checksum == crc.crc32_of(was.checksum, @cells)
 }
 
-// The plan has one step for each series in the batch, which appends that series' readings. Every
+// The plan has a step for each series in the batch, which appends that series' readings. Every
 // other series keeps its cells and its checksum, and none is lost or made up.
 pub spec fn Plan.adds(self, batch: Batch, was: Catalog, now: Catalog) -> Bool {
   @steps.size == batch.by_series.size
-    and (every i, entry in batch.by_series.entry_list() {
-      @steps[i].appends(entry.value, was.history(entry.key), now.history(entry.key))
+    and (every step in @steps { step.is_balanced() })
+    and (every name, arrivals in batch.by_series {
+      any step in @steps { step.appends(arrivals, was.history(name), now.history(name)) }
     })
     and every name: Text {
       now.series.has(name) == (was.series.has(name) or batch.by_series.has(name))
@@ -258,12 +259,14 @@ pub fn Catalog.add(edit self, batch: Batch) -> Plan {
   spec observed = self
   spec var grown_for: Text = ""
   var space = Space.around(@runs(), @end), steps = List<Step>(), reclaimed: Int? = none
-  for name, arrivals in batch.by_series {
+  order = @placing_order(batch)
+  for name in order {
     invariant @settings == saved.settings and @end == saved.end and space.end >= @end
     invariant steps.size + _rest.size() == batch.by_series.size
-    invariant every i in 0..steps.size {
-      entry = batch.by_series.entry_list()[i]
-      steps[i].appends(entry.value, observed.history(entry.key), @history(entry.key))
+    invariant every step in steps { step.is_balanced() }
+    invariant every other, done in batch.by_series {
+      _rest.has(other)
+        or any step in steps { step.appends(done, observed.history(other), @history(other)) }
     }
 
     invariant every other: Text {
@@ -293,6 +296,7 @@ pub fn Catalog.add(edit self, batch: Batch) -> Plan {
     }
 
     spec end_before = space.end
+    arrivals = batch.by_series[name]
     steps.push(
       @append(name, arrivals, edit space, edit reclaimed, proof_only(batch), proof_only(saved))
     )
@@ -301,6 +305,23 @@ pub fn Catalog.add(edit self, batch: Batch) -> Plan {
 
   @end = space.end
   Plan { steps, reclaimed: reclaimed else 0 }
+}
+
+// The series whose readings fit go first. One of them may be idle by the end of the batch, and
+// would otherwise give back the pages that it's about to fill.
+fn Catalog.placing_order(self, batch: Batch) -> Set<Text> {
+  claim every name: Text { result.has(name) == batch.by_series.has(name) }
+  claim result.size == batch.by_series.size
+
+  var order = Set<Text>()
+  for name, arrivals in batch.by_series {
+    if arrivals.readings.size <= @series[name].layout.room() { order.add(name) }
+  }
+
+  for name, _ in batch.by_series { order.add(name) }
+  proof pigeonhole(order.keys(), name => name, batch.by_series.keys())
+  proof pigeonhole(batch.by_series.keys(), name => name, order.keys())
+  order
 }
 
 // Places one series' part of a batch. `reclaimed` is none until reservations have been taken back.

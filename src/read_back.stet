@@ -66,9 +66,11 @@ pub proof fn survives_the_switch(
 
     // The checksum is carried on over the new readings, and never worked out again.
     crc.crc32_of_concatenation(0, stored(saved, before, name), encoded(batch.readings_of(name)))
-    if batch.by_series.entry_list().find_where(entry => entry.key == name) is some(i) {
+    if batch.by_series.get(name) is some(arrivals)
+        and plan.steps.find_where(
+          step => step.appends(arrivals, saved.history(name), next.history(name))
+        ) is some(i) {
       step = plan.steps[i]
-      prove step.appends(batch.by_series[name], saved.history(name), next.history(name))
       image.contents_of_joined(after, saved.history(name).cells, cells_of(step.transfer.target))
     }
   }

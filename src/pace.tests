@@ -20,6 +20,17 @@ test "an old pace is forgotten after two windows" {
   expect pace.reservation(day * 100) == 100 * after
 }
 
+test "the pace from before a long silence is forgotten, and the silence doesn't slow the new one" {
+  (before, after) = each((1000, 1), (1, 24))
+  var pace = Pace.new(Moment.epoch())
+  pace.go_on(419, before)
+  pace.observe(pace.last_time() + day * 365)
+  pace.go_on(29, after)
+
+  // It has had these readings in the last 30 days.
+  expect pace.reservation(day * 30) == 1 + 29 * after
+}
+
 test "a burst reserves no more than the series has" {
   var pace = Pace.new(Moment.epoch())
   expect pace.reservation(day * 180) == 0

@@ -37,3 +37,32 @@ test "a burst reserves no more than the series has" {
   pace.observe(Moment.epoch() + 1us)
   expect pace.reservation(day * 1_000_000) == 2
 }
+
+// These are on either side of one window and of two.
+table Interval | length: Duration {
+  second       | 1s
+  hour         | 1h
+  week         | day * 7
+  month        | day * 30
+  over_month   | day * 31
+  two_months   | day * 60
+  year         | day * 365
+}
+
+data Spell { interval: Interval, count: u8 }
+type Spells = List<Spell> where it.size <= 6
+
+test "only the last 30 to 60 days decide a reservation" (spells: Spells) {
+  var pace = Pace.new(Moment.epoch()), times: List<Moment> = [Moment.epoch()]
+  for spell in spells {
+    for _ in 0..spell.count {
+      pace.observe(pace.last_time() + spell.interval.length)
+      times.push(pace.last_time())
+    }
+
+    now = pace.last_time()
+    if now - times[0] < day * 30 { continue }
+    expect pace.reservation(day * 30) <= times.count(time => now - time < day * 60)
+    expect pace.reservation(day * 60) >= times.count(time => now - time < day * 30)
+  }
+}

@@ -32,7 +32,7 @@
   of its last page, and keeps its reservation until the file would otherwise grow.
 - A series that's idle by the end of its own batch gets no new reservation. If its readings fit in
   the room that it has, it fills that before any is taken back.
-- Recent pace is measured over about the last 30 to 60 days of the series' own readings.
+- Recent pace is measured over the 30 to 60 days up to the series' own last reading, silent days too.
 - A gap suits a new run if it holds the readings and at least half of the reservation. So the file
   can grow while it has smaller gaps.
 - Pages that a move leaves are free from the next batch on. The file never shrinks.

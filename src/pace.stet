@@ -5,11 +5,11 @@ import ./layout { Cells }
 
 const window = 720h  // 30 days
 
-// The series' `count`th reading was taken at `time`.
+// The series had `count` readings by `time`.
 data Mark { time: Moment, count: Cells }
 
 // Growth is measured from `older` to `latest`. Each time that `newer` is a window old it takes
-// over, so a steady series is judged on its last one to two windows.
+// over, so a series is judged on its last one to two windows, whether or not it was silent in them.
 pub type Pace { older: Mark, newer: Mark, latest: Mark }
   claim @older.count <= @newer.count <= @latest.count
 
@@ -23,8 +23,14 @@ pub fn Pace.new(first: Moment) -> Pace {
 pub fn Pace.last_time(self) -> Moment { @latest.time }
 
 pub fn Pace.observe(edit self, time: Moment) {
-  @latest = Mark { time, count: @latest.count + 1 }
-  if time - @newer.time >= window { (@older, @newer) = (@newer, @latest) }
+  had = @latest.count
+  @latest = Mark { time, count: had + 1 }
+  if time - @newer.time > window * 2 {
+    // It has been silent for a whole window.
+    (@older, @newer) = (Mark { time: time - window, count: had }, @latest)
+  } else if time - @newer.time > window {
+    (@older, @newer) = (@newer, Mark { time: @newer.time + window, count: had })
+  }
 }
 
 // Returns how many more readings to keep room for, to last for `horizon`. It never more than

@@ -20,15 +20,15 @@ test "an old pace is forgotten after two windows" {
   expect pace.reservation(day * 100) == 100 * after
 }
 
-test "the pace from before a long silence is forgotten, and the silence doesn't slow the new one" {
+test "the pace from before a long silence is forgotten, and so is most of the silence" {
   (before, after) = each((1000, 1), (1, 24))
   var pace = Pace.new(Moment.epoch())
   pace.go_on(419, before)
   pace.observe(pace.last_time() + day * 365)
   pace.go_on(29, after)
 
-  // It has had these readings in the last 30 days.
-  expect pace.reservation(day * 30) == 1 + 29 * after
+  // Only the last 30 days of the silence count.
+  expect pace.reservation(day * (30 + 29)) == 1 + 29 * after
 }
 
 test "a burst reserves no more than the series has" {

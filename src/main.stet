@@ -83,6 +83,10 @@ fn check(folder: Path) {
 }
 
 fn run(command: Command) {
+  // The other commands only read.
+  claim before store.create(_, settings) { command is :init(_, asked) and settings == asked }
+  claim before store.add(_, _) { command is :add(_, _) }
+
   match command {
     :init(folder, settings) => store.create(folder.path(), settings)
     :add(folder, file) => add(folder.path(), file?.path())

@@ -26,6 +26,9 @@ pub type StoreError =
 fn pages_path(folder: Path) -> Path { "{folder}/pages" }
 fn catalog_path(folder: Path) -> Path { "{folder}/catalog" }
 
+// It's the folder that's locked, since each save would leave behind a lock on the catalog.
+fn lock_path(folder: Path) -> Path { "{folder}/" }
+
 // An empty file doesn't count, since a `create` that was killed may leave one.
 fn has_pages(folder: Path) -> Bool { io.stat(pages_path(folder)) is some(stat) and stat.size > 0 }
 
@@ -77,9 +80,10 @@ fn save_catalog(folder: Path, catalog: Catalog) {
 }
 
 fn lock(folder: Path, shared: Bool) -> io.Lock {
-  claim if succeeds { io.lock(shared: shared) returned _ }
+  claim if succeeds { io.lock(lock_path(folder), shared: shared) returned _ }
+  claim never uses files except [io.lock]
 
-  io.lock("{folder}/", shared: shared) catch io.Error { reason: :missing, .. } {
+  io.lock(lock_path(folder), shared: shared) catch io.Error { reason: :missing, .. } {
     fail StoreError.missing
   }
 }
@@ -100,6 +104,10 @@ pub fn create(folder: Path, settings: Settings) {
       and io.exists(catalog_path(folder)) returned false
       and has_pages(folder) returned false
   }
+
+  // The limits that the store keeps are the ones that were asked for.
+  claim before save_catalog(_, catalog) { catalog.settings == settings }
+  claim if succeeds { save_catalog(folder) returned _ }
 
   io.make_folders(folder)
   _lock = lock(folder, shared: false)

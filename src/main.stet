@@ -75,6 +75,12 @@ fn print_report(folder: Path, describe: fn(Catalog) -> Text) {
 }
 
 fn check(folder: Path) {
+  claim if succeeds {
+    any store.Snapshot.find_damage(_) returned found {
+      found.series.is_empty() and not found.is_cut_short
+    }
+  }
+
   damage = store.open(folder).find_damage()
   io.with_stdout(print => for name in damage.series { print("{name}\n") })
   if damage.is_cut_short { fail pages.TooShort {} }

@@ -335,6 +335,10 @@ pub fn Snapshot.find_damage(self) -> Damage {
     }
   }
 
+  claim if succeeds {
+    every name in result.series { Snapshot.read(name: name) failed }
+  }
+
   var damaged = List<Text>()
   for name in @catalog.series.keys().sorted() {
     _ = @read(name) catch StoreError.damaged_series(_) { damaged.push(name) }

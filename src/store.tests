@@ -151,3 +151,30 @@ test "three robots that add at once lose nothing" with scenarios {
     for name in names { expect succeed("read db {name}").stdout == history(name, 60) }
   })
 }
+
+// Each reader holds the store for `hold` at a time, over and over, and they start at even
+// intervals. Returns how long a batch takes that comes once all of them have started.
+fn time_batch_among(readers: Int, hold: Duration) -> Duration {
+  create("db", Settings {})
+  times = tasks.map_index(readers + 1, i => {
+    _ = tasks.sleep(hold * i / readers)
+    began = Clock.monotonic()
+    if i == readers {
+      _ = add("db", batch_of(lines("a", 0, 1)))
+    } else {
+      for _ in 0..10 {
+        _snapshot = open("db")
+        _ = tasks.sleep(hold)
+      }
+    }
+
+    Clock.monotonic() - began
+  })
+
+  times[readers]
+}
+
+test "readers that keep overlapping don't keep a batch out"
+    with Fs, Disk, FileInfo, FileControl = FakeDisk.new() {
+  expect time_batch_among(2, 1s) < 2s
+}

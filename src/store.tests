@@ -178,3 +178,14 @@ test "readers that keep overlapping don't keep a batch out"
     with Fs, Disk, FileInfo, FileControl = FakeDisk.new() {
   expect time_batch_among(2, 1s) < 2s
 }
+
+type Readers = Int where 1 <= it <= 6
+type Seconds = Int where 1 <= it <= 5
+
+test "a batch waits only for the readers that came before it" (readers: Readers, seconds: Seconds)
+    with Fs, Disk, FileInfo, FileControl = FakeDisk.new() {
+  hold = Duration.from_seconds(seconds)
+
+  // The extra is for the waiters, which try the lock every so often.
+  expect time_batch_among(readers, hold) < hold + 500ms
+}

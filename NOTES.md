@@ -39,6 +39,7 @@
 - Nothing removes a reading or a series, and the settings can't be changed after `init`.
 - If `add` is killed, or says that the batch may or may not be stored, send it again before any
   later one. It's either added, or refused because it's there already.
+- `add` waits for the commands that are reading when it arrives, and later ones wait for it.
 - A damaged series can't be read, but still takes readings, and the others aren't affected. If the
   file of pages has been cut short, no batch is added.
 - `init` refuses a folder that has a catalog, or pages whose catalog is missing.

@@ -79,10 +79,24 @@ fn save_catalog(folder: Path, catalog: Catalog) {
   io.save(catalog_path(folder), encode_catalog(catalog))
 }
 
+// Readers that keep overlapping would never leave the folder's lock free for a batch. So a command
+// holds a lock on the file of pages while it waits for that one, which keeps later readers behind.
+fn join_queue(folder: Path, shared: Bool) -> io.File {
+  path = pages_path(folder)
+
+  // Only a file that's open for writing can have an exclusive lock.
+  file = if shared { io.open(path) } else { io.open_to_write(path, create: false) }
+  file.lock(shared: shared)
+  file
+}
+
 fn lock(folder: Path, shared: Bool) -> io.Lock {
   claim if succeeds { io.lock(lock_path(folder), shared: shared) returned _ }
-  claim never uses files except [io.lock]
+  claim never uses files except [files.read, io.open_to_write, io.File.lock, io.lock]
+  claim before io.open_to_write(_, creates, _) { not creates }
 
+  // With no file of pages, there's nothing to read and so nobody to queue behind.
+  _place = some(join_queue(folder, shared)) catch io.Error { reason: :missing, .. } { none }
   io.lock(lock_path(folder), shared: shared) catch io.Error { reason: :missing, .. } {
     fail StoreError.missing
   }

@@ -11,7 +11,17 @@
 - **When is a series idle?** Here it's when the series has received nothing while the store's clock
   moved on by `--idle-days`. The store's clock is the time of its newest reading, so replaying old
   data behaves as it did live, and a store that was switched off for a month has no idle series.
-  A series that's being filled with readings older than that clock counts as active.
+  A series that's being filled with readings older than that clock counts as active. So if one of
+  today's readings is stored before years of old ones, nothing goes idle while they're replayed.
+- **May the last line of a batch lack its newline?** Here it may. So if the program that feeds `add`
+  dies partway through `11.25`, the value 1 can be stored for good, and the whole batch is then
+  refused as late. Requiring the newline would stop that, but would refuse files that end without one.
+- **Are names that look alike one series?** Here names are compared byte for byte, so a zero-width
+  space, or an accent that's typed another way, starts a second series. They could be refused or
+  normalized instead.
+- **Must the store survive a disk that garbles a whole page when the power fails?** Here new readings
+  are written beside old ones, so such a disk could damage up to eight series on a shared page, and
+  that's only reported. Surviving it would take a second copy of each page that's being added to.
 
 ## Rules that must always hold
 1. A series reads back complete and in order, whenever a move was killed.
@@ -26,7 +36,8 @@
 - A name is one word of UTF-8 with no control characters, and case matters. Blank lines are skipped,
   and so is a byte-order mark at the start of any line.
 - A time is kept to the microsecond and printed in UTC. A value is kept as the nearest 64-bit float,
-  and has to be finite.
+  and has to be finite. Negative zero prints as 0.
+- A name that begins with `-` is read by `read STORE -- NAME`.
 - A series whose first batch is larger than a slot skips the shared page. A slot counts as a run.
 - A reservation is the whole pages that hold no reading. An idle series keeps its slot, or the rest
   of its last page, and keeps its reservation until the file would otherwise grow.
@@ -41,5 +52,6 @@
   later one. It's either added, or refused because it's there already.
 - `add` waits for the commands that are reading when it arrives, and later ones wait for it.
 - A damaged series can't be read, but still takes readings, and the others aren't affected. If the
-  file of pages has been cut short, no batch is added.
+  file of pages has been cut short, no batch is added. If it's missing, the whole store is damaged.
+- A read that the disk refuses isn't counted as damage. It stops the command, even `check`, with 3.
 - `init` refuses a folder that has a catalog, or pages whose catalog is missing.

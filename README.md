@@ -69,7 +69,8 @@ that's being read, is held in memory at about 32 bytes for each reading.
 - A read fetches the series' readings in order, and reports the number of jumps that it made. It
   refuses a series whose bytes and file are intact only if the disk fails. A reading's 16 bytes decode
   to the same time and value.
-- No series has more runs than the store allows.
+- `check` names only series whose read failed, and succeeds only if every series was read.
+- No series has more runs than the store allows, and `init` saves the settings that it was given.
 - If a batch makes the file longer, no idle series is left with an empty page. The file then ends with
   a series of that batch, and no stretch of the old file that's still unused, counting the pages
   taken back, would have held that series' new run with half its spare room. Pages that the batch's
@@ -84,7 +85,8 @@ that's being read, is held in memory at about 32 bytes for each reading.
   order, but have no model of a power cut.
 - They start from the parsed batch and end at the bytes that are read. Parsing lines, and printing
   readings and counts, are only tested.
-- They show that the lock is taken. That it's held to the end, and keeps others out, is only tested.
+- They show that the lock is taken. That it's held to the end, keeps others out, and comes to a batch
+  while readers keep arriving, is only tested.
 - They cover the calls that return, and don't rule out a panic. The checks below stop a bad plan with
   one, so that a valid batch gets through them is only tested.
 
@@ -100,5 +102,6 @@ that's being read, is held in memory at about 32 bytes for each reading.
 **Only tested**
 - What a store holds after a kill, a power cut or a disk error at each file operation of each kind of
   placement, on a simulated disk. Real kills are tried too.
-- The size of reservations, which gap is chosen, that a shared page's free slots are all found, the
-  text of `list` and `stats`, and commands that run at the same time.
+- The size of reservations, which gap is chosen, that a series stays put while its readings fit, that
+  a shared page's free slots are all found, the text of `list` and `stats`, and commands that run at
+  the same time.

@@ -220,3 +220,18 @@ test "whatever the damage, check exits with 4 and names just the series that can
     expect checked.exit_code == if unreadable == "" and harm.cut_at is none { 0 } else { 4 }
   })
 }
+
+test "a batch that's cut off inside a line stores nothing, and can be sent again" with scenarios {
+  with_store("", () => {
+    unfinished = failure(1, "line 2: it has no newline, so the input may have been cut off")
+    expect run_command(
+      "add db",
+      input: "bella 2026-01-01T06:00:00Z 11.5\ndaisy 2026-01-01T06:10:00Z 1",
+    ) == unfinished
+    add_lines("bella 2026-01-01T06:00:00Z 11.5\r\ndaisy 2026-01-01T06:10:00Z 11.25\r\n\u{feff}  ")
+    write_file("evening.txt", "bella 2026-01-01T18:00:00Z 10.25\ndaisy 2026-01-01T18:1")
+    expect run_command("add db evening.txt") == unfinished
+    expect succeed("read db bella").stdout == "2026-01-01T06:00:00Z 11.5\n"
+    expect succeed("read db daisy").stdout == "2026-01-01T06:10:00Z 11.25\n"
+  })
+}

@@ -64,6 +64,9 @@ pub fn Batch.add(edit self, name: Str, reading: Reading) {
 }
 
 pub fn Batch.add_line(edit self, line: [u8], now: Moment) {
+  // Only its newline shows that a line is whole.
+  claim line.last() == '\n' or identical(self, old self)
+
   var text = line.utf8() else fail LineError.not_utf8
 
   // Files that were joined may each bring a mark, even the empty ones.

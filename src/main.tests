@@ -235,3 +235,34 @@ test "a batch that's cut off inside a line stores nothing, and can be sent again
     expect succeed("read db daisy").stdout == "2026-01-01T06:10:00Z 11.25\n"
   })
 }
+
+fn store_files(folder: Str) -> (List<u8>, List<u8>) {
+  (contents_of("{folder}/catalog"), contents_of("{folder}/pages"))
+}
+
+test "wherever the input is cut, add stores all of its whole lines or refuses the last" (
+  exports: Exports,
+  position: u16,
+  is_from_file: Bool,
+) with scenarios {
+  var whole = ""
+  for i, export in exports { whole.add(export.contents(2 * i)) }
+  input = whole.bytes[..whole.size - Int(position) % (whole.size + 1)]
+  finished = input[..(input.find_last('\n') else -1) + 1]
+  is_refused = not input[finished.size..].replace("\u{feff}", "").trim().is_empty()
+
+  with_store("", () => {
+    _ = succeed("init expected")
+    write_file("in", input)
+    found = if is_from_file { run_command("add db in") } else { run_command("add db", input) }
+    if is_refused {
+      number = finished.count(byte => byte == '\n') + 1
+      expect found
+        == failure(1, "line {number}: it has no newline, so the input may have been cut off")
+    } else {
+      expect found.exit_code == 0 and found == run_command("add expected", finished)
+    }
+
+    expect store_files("db") == store_files("expected")
+  })
+}

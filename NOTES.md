@@ -13,9 +13,6 @@
   data behaves as it did live, and a store that was switched off for a month has no idle series.
   A series that's being filled with readings older than that clock counts as active. So if one of
   today's readings is stored before years of old ones, nothing goes idle while they're replayed.
-- **May the last line of a batch lack its newline?** Here it may. So if the program that feeds `add`
-  dies partway through `11.25`, the value 1 can be stored for good, and the whole batch is then
-  refused as late. Requiring the newline would stop that, but would refuse files that end without one.
 - **Are names that look alike one series?** Here names are compared byte for byte, so a zero-width
   space, or an accent that's typed another way, starts a second series. They could be refused or
   normalized instead.
@@ -31,10 +28,13 @@
 5. One series' readings never overwrite another's.
 6. Damaged bytes are reported, and never printed as readings.
 7. The number of jumps that a read reports is the number that it made.
+8. Wherever its input is cut off, `add` never stores a reading from an unfinished line.
 
 ## Other rules
 - A name is one word of UTF-8 with no control characters, and case matters. Blank lines are skipped,
   and so is a byte-order mark at the start of any line.
+- The first bad line is the one that's reported. A last line with no newline is reported as that,
+  whatever else is wrong with it, unless it's blank. A carriage return alone isn't a newline.
 - A time is kept to the microsecond and printed in UTC. A value is kept as the nearest 64-bit float,
   and has to be finite. Negative zero prints as 0.
 - A name that begins with `-` is read by `read STORE -- NAME`.

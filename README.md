@@ -34,6 +34,10 @@ It exits with 1 if it refuses the input or can't find the store or the series, w
 command line, with 3 if a file can't be read or written, and with 4 if the store is damaged.
 Commands may run at the same time.
 
+The last line of a batch needs its newline, or the whole batch is refused as cut off. A cut exactly
+between two lines can't be seen, so the lines before it are stored. Send only the rest after that,
+since a batch that repeats a reading is refused.
+
 ## How it works
 A page is 4,096 bytes, or 256 readings. A new series gets a slot of 32 readings on a shared page,
 and moves to a run of its own when that's full. A run has room for `--reserve-days` more at the

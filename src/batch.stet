@@ -31,6 +31,7 @@ pub fn Arrivals.encode(self) -> List<u8> {
 pub type Batch { pub readonly by_series: Map<Text, Arrivals> }
 
 pub table LineError | message: Str {
+  unfinished        | "it has no newline, so the input may have been cut off"
   not_utf8          | "it isn't UTF-8"
   wrong_fields      | "expected SERIES TIME VALUE"
   bad_name          | "the series' name has a control character"
@@ -63,15 +64,18 @@ pub fn Batch.add(edit self, name: Str, reading: Reading) {
   }
 }
 
+// Takes a line as it arrived, with its ending if it has one.
 pub fn Batch.add_line(edit self, line: [u8], now: Moment) {
   // Only its newline shows that a line is whole.
   claim line.last() == '\n' or identical(self, old self)
 
-  var text = line.utf8() else fail LineError.not_utf8
+  decoded = line.utf8()
+  if decoded is some(all) and all.is_blank() { return }  // A byte-order mark counts as blank.
+  if line.last() != '\n' { fail LineError.unfinished }
+  var text = decoded else fail LineError.not_utf8
 
   // Files that were joined may each bring a mark, even the empty ones.
   while text.strip_prefix(byte_order_mark) is some(rest) { text = rest }
-  if text.is_blank() { return }
   [name, time_text, value_text] = text.words().list() else fail LineError.wrong_fields
   if name.chars.any(c => c.is_unsafe_to_print()) { fail LineError.bad_name }
   taken_at = time.parse(time_text) else fail LineError.bad_time

@@ -1,7 +1,7 @@
 fn parse(lines: [Str]) -> Batch {
   now = time.parse("2026-03-01T00:00:00Z") else panic("a valid time")
   var batch = Batch.new()
-  for line in lines { batch.add_line(line, now) }
+  for line in lines { batch.add_line("{line}\n", now) }
   batch
 }
 
@@ -31,7 +31,19 @@ test "each kind of bad line is refused" {
   ]) fails LineError.bad_value
 
   var batch = Batch.new()
-  expect batch.add_line([0xff], Moment.epoch()) fails LineError.not_utf8
+  expect batch.add_line([0xff, '\n'], Moment.epoch()) fails LineError.not_utf8
+}
+
+test "a line with no newline is refused for that, unless it would be skipped" {
+  var batch = Batch.new()
+  now = Moment.from_seconds(2_000_000_000)
+  expect batch.add_line(
+    each("bella 2026-01-01T06:00:00Z 1\r", "bella soon 1", "bel\u{1b}la"),
+    now,
+  ) fails LineError.unfinished
+  expect batch.add_line("ros\u{e9}".bytes[..4], now) fails LineError.unfinished
+  expect batch.add_line(each("", "\r", " \t", "\u{feff} \u{feff}", "\u{a0}"), now) succeeds
+  expect batch.by_series.is_empty()
 }
 
 test "a time may be a day ahead and no more" {

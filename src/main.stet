@@ -34,12 +34,29 @@ table Exit  | code: u8 {
   damaged   | 4
 }
 
+// Reads until the next line is buffered, and returns its size with its newline, if it has one.
+// The reader's own `each_line` drops that, and so hides whether the last line was finished.
+fn buffer_line(edit input: io.Reader) -> Int {
+  var searched = 0
+  while input.fill(searched + 1) > searched {
+    if input.buffered()[searched..].find('\n') is some(at) { return searched + at + 1 }
+    searched = input.buffered().size
+  }
+
+  searched
+}
+
 fn read_batch(file: Path?) -> Batch {
-  var batch = Batch.new(), number = 0
-  io.reader_or_stdin(file).each_line(line => {
+  var input = io.reader_or_stdin(file), batch = Batch.new(), number = 0
+  while input.fill(1) > 0 {
+    size = buffer_line(edit input)
     number += 1
-    batch.add_line(line, Clock.now()) catch error { fail BadLine { number, error } }
-  })
+    batch.add_line(input.buffered()[..size], Clock.now()) catch error {
+      fail BadLine { number, error }
+    }
+
+    input.skip(size)
+  }
 
   batch
 }

@@ -14,7 +14,7 @@ test "readings from a file and from standard input read back in order" with scen
     write_file("in", "bella 2026-01-01T06:00:00Z 11.5\ndaisy 2026-01-01T06:10:00Z 9\n")
     expect run_command("add db in")
       == CommandResult { stderr: "added 2 readings to 2 series, started 2 runs\n" }
-    add_lines("bella 2026-01-01T19:00:00+01:00 -1e3")
+    add_lines("bella 2026-01-01T19:00:00+01:00 -1e3\n")
     expect run_command("read db bella") == CommandResult {
       stdout: "2026-01-01T06:00:00Z 11.5\n2026-01-01T18:00:00Z -1000\n",
       stderr: "2 readings, 0 jumps\n",
@@ -233,6 +233,28 @@ test "a batch that's cut off inside a line stores nothing, and can be sent again
     expect run_command("add db evening.txt") == unfinished
     expect succeed("read db bella").stdout == "2026-01-01T06:00:00Z 11.5\n"
     expect succeed("read db daisy").stdout == "2026-01-01T06:10:00Z 11.25\n"
+  })
+}
+
+test "a bad line is reported before an unfinished one that follows it" with scenarios {
+  with_store("", () => {
+    expect run_command("add db", input: "a soon 1\nb 2026")
+      == failure(1, "line 1: expected a time such as 2026-03-01T06:30:00Z")
+  })
+}
+
+test "a line is whole however it's split between reads" with scenarios {
+  with_store("", () => {
+    adding = scenarios.start_command("add db")
+    for byte in "\u{feff}{lines("a", 0, 2)}".replace("\n", "\r\n").bytes {
+      adding.type_bytes([byte])
+      scenarios.wait(10ms)
+    }
+
+    adding.close_input()
+    expect adding.wait_for_exit(10s) == 0
+    add_lines(" ".repeat(200_000) + lines("a", 2, 4))
+    expect succeed("read db a").stdout == history("a", 4)
   })
 }
 

@@ -91,7 +91,7 @@ test "a move that was cut short isn't harmed by the batch that takes its old pag
 
 fn batch_of(input: Str) -> Batch {
   var batch = Batch.new()
-  for line in input.lines() { batch.add_line(line, Clock.now()) }
+  for line in input.lines() { batch.add_line("{line}\n", Clock.now()) }
   batch
 }
 

@@ -288,3 +288,28 @@ test "wherever the input is cut, add stores all of its whole lines or refuses th
     expect store_files("db") == store_files("expected")
   })
 }
+
+test "an invisible character doesn't start a second series" with scenarios {
+  with_store("", () => {
+    add_lines("bella 2026-01-01T06:00:00Z 11.5\ndaisy 2026-01-01T06:10:00Z 11.25\n")
+    expect run_command(
+      "add db",
+      input: "daisy 2026-01-01T18:10:00Z 9\nbella\u{200b} 2026-01-01T18:00:00Z 10.25\n",
+    ) == failure(1, "line 2: the series' name has an invisible character")
+
+    // A joiner is allowed, and an accent that's typed two ways makes two series.
+    add_lines(
+      "\u{feff}ros\u{e9} 2026-01-01T18:20:00Z 7\nrose\u{301} 2026-01-01T18:20:00Z 8\n"
+        + "zar\u{200c}gol 2026-01-01T18:30:00Z 9.5\n"
+    )
+    expect succeed("read db daisy").stdout == "2026-01-01T06:10:00Z 11.25\n"
+    expect succeed("list db").stdout == """
+      bella active readings=1 last=2026-01-01T06:00:00Z pages=0:0 reserved=0
+      daisy active readings=1 last=2026-01-01T06:10:00Z pages=0:1 reserved=0
+      rose\u{301} active readings=1 last=2026-01-01T18:20:00Z pages=0:3 reserved=0
+      ros\u{e9} active readings=1 last=2026-01-01T18:20:00Z pages=0:2 reserved=0
+      zar\u{200c}gol active readings=1 last=2026-01-01T18:30:00Z pages=0:4 reserved=0
+
+      """
+  })
+}

@@ -35,6 +35,7 @@ pub table LineError | message: Str {
   not_utf8          | "it isn't UTF-8"
   wrong_fields      | "expected SERIES TIME VALUE"
   bad_name          | "the series' name has a control character"
+  invisible_in_name | "the series' name has an invisible character"
   bad_time          | "expected a time such as 2026-03-01T06:30:00Z"
   bad_value         | "expected a number as the value"
   in_future         | "the time is more than a day in the future"

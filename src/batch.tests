@@ -57,3 +57,36 @@ test "a series' times have to rise" {
     "bella 2026-01-01T0{each(5, 6)}:00:00Z 2",
   ]) fails LineError.out_of_order
 }
+
+table Piece        | text: Str  | is_refused: Bool {
+  letter           | "a"        | false
+  accented         | "\u{e9}"   | false
+  combining_accent | "\u{301}"  | false
+  non_joiner       | "\u{200c}" | false
+  joiner           | "\u{200d}" | false
+  soft_hyphen      | "\u{ad}"   | true
+  zero_width_space | "\u{200b}" | true
+  word_joiner      | "\u{2060}" | true
+  mark             | "\u{feff}" | true
+}
+
+test "a name is refused if it hides a character anywhere, and otherwise kept byte for byte" (
+  pieces: List<Piece>,
+  is_indented: Bool,
+) {
+  all = pieces + [Piece.letter]
+  for turn in 0..all.size {
+    written = all[turn..] + all[..turn]
+    indent = if is_indented { " " } else { "" }
+    line = "{indent}{written.map(piece => piece.text).join("")} 2026-01-01T06:00:00Z 1"
+
+    // Only the marks that begin the line aren't part of the name.
+    start = written.find_where(piece => is_indented or piece != :mark) else panic("it has a letter")
+    name = written[start..]
+    if name.any(piece => piece.is_refused) {
+      expect parse([line]) fails LineError.invisible_in_name
+    } else {
+      expect parse([line]).by_series.keys() == [name.map(piece => piece.text).join("")]
+    }
+  }
+}

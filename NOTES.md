@@ -13,9 +13,6 @@
   data behaves as it did live, and a store that was switched off for a month has no idle series.
   A series that's being filled with readings older than that clock counts as active. So if one of
   today's readings is stored before years of old ones, nothing goes idle while they're replayed.
-- **Are names that look alike one series?** Here names are compared byte for byte, so a zero-width
-  space, or an accent that's typed another way, starts a second series. They could be refused or
-  normalized instead.
 - **Must the store survive a disk that garbles a whole page when the power fails?** Here new readings
   are written beside old ones, so such a disk could damage up to eight series on a shared page, and
   that's only reported. Surviving it would take a second copy of each page that's being added to.
@@ -33,6 +30,8 @@
 ## Other rules
 - A name is one word of UTF-8 with no control characters, and case matters. Blank lines are skipped,
   and so is a byte-order mark at the start of any line.
+- A series that's already stored under a name with an invisible character is still listed, read and
+  checked, but its new lines are refused.
 - The first bad line is the one that's reported. A last line with no newline is reported as that,
   whatever else is wrong with it, unless it's blank. A carriage return alone isn't a newline.
 - A time is kept to the microsecond and printed in UTC. A value is kept as the nearest 64-bit float,

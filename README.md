@@ -38,6 +38,10 @@ The last line of a batch needs its newline, or the whole batch is refused as cut
 between two lines can't be seen, so the lines before it are stored. Send only the rest after that,
 since a batch that repeats a reading is refused.
 
+A line is refused if its name has one of the invisible characters U+00AD, U+200B, U+2060 or U+FEFF.
+Otherwise names are compared byte for byte, so two that look alike can still be two series: the
+joiners U+200C and U+200D are allowed, and an accent that's typed two ways makes two names.
+
 ## How it works
 A page is 4,096 bytes, or 256 readings. A new series gets a slot of 32 readings on a shared page,
 and moves to a run of its own when that's full. A run has room for `--reserve-days` more at the

@@ -65,6 +65,10 @@ pub fn Batch.add(edit self, name: Str, reading: Reading) {
   }
 }
 
+// A soft hyphen, a zero-width space, a word joiner or a byte-order mark. The joiners U+200C and
+// U+200D aren't among them, since some languages need those to spell a name.
+fn is_invisible(c: Char) -> Bool { c is '\u{ad}' | '\u{200b}' | '\u{2060}' | '\u{feff}' }
+
 // Takes a line as it arrived, with its ending if it has one.
 pub fn Batch.add_line(edit self, line: [u8], now: Moment) {
   // Only its newline shows that a line is whole.
@@ -78,6 +82,7 @@ pub fn Batch.add_line(edit self, line: [u8], now: Moment) {
   // Files that were joined may each bring a mark, even the empty ones.
   while text.strip_prefix(byte_order_mark) is some(rest) { text = rest }
   [name, time_text, value_text] = text.words().list() else fail LineError.wrong_fields
+  if not name.is_ascii() and name.chars.any(is_invisible) { fail LineError.invisible_in_name }
   if name.chars.any(c => c.is_unsafe_to_print()) { fail LineError.bad_name }
   taken_at = time.parse(time_text) else fail LineError.bad_time
   if taken_at > now + max_time_ahead { fail LineError.in_future }

@@ -313,3 +313,21 @@ test "an invisible character doesn't start a second series" with scenarios {
       """
   })
 }
+
+test "a series that was stored under an invisible name still reads, but takes no lines"
+    with scenarios {
+  name = "bel{each("\u{ad}", "\u{200b}", "\u{2060}", "\u{feff}")}la"
+  with_store("", () => {
+    var earlier = Batch.new()
+    earlier.add(name, readings.Reading { time: Moment.epoch(), value: 7.0 })
+    _ = scenarios.main_host().run_function(() => store.add("db", earlier))
+
+    expect run_command("add db", input: lines(name, 0, 1))
+      == failure(1, "line 1: the series' name has an invisible character")
+    expect succeed("list db").stdout.starts_with("{name} active readings=1 ")
+    expect succeed("read db {name}").stdout == "1970-01-01T00:00:00Z 7\n"
+    _ = succeed("check db")
+    flip_bit("db/pages", 0)
+    expect run_command("check db").stdout == "{name}\n"
+  })
+}

@@ -331,3 +331,23 @@ test "a series that was stored under an invisible name still reads, but takes no
     expect run_command("check db").stdout == "{name}\n"
   })
 }
+
+const disk_error = "\"db/pages\": the system reported an error"
+
+// Runs a command while the disk fails these calls, as in `Disk.read_at, 1` for its first read.
+fn run_failing(arguments: Str, calls: [Text]) -> CommandResult {
+  if calls.is_empty() { return run_command(arguments) }
+  faults = calls.map(call => "error({call}, failed(other))").join(", ")
+  simulate(replay: faults, () => run_command(arguments))
+}
+
+test "check goes on past a series that the disk won't read" with scenarios {
+  with_store("", () => {
+    add_lines(lines("a", 0, 2) + lines("b", 0, 2) + lines("c", 0, 2))
+    flip_bit("db/pages", 1024)
+    expect run_failing("check db", ["Disk.read_at, 1"]) == CommandResult {
+      ..failure(4, "found damage in 1 series; couldn't read 1 series: {disk_error}"),
+      stdout: "a\nc\n",
+    }
+  })
+}

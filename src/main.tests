@@ -351,3 +351,45 @@ test "check goes on past a series that the disk won't read" with scenarios {
     }
   })
 }
+
+data Ailment { is_changed: Bool, is_refused: Bool }
+data Ailments { series: [Ailment; 4], is_cut_short: Bool, is_size_refused: Bool }
+
+test "whatever the disk refuses, check names just the series that didn't read back intact" (
+  ailments: Ailments,
+) with scenarios {
+  with_store("--reserve-days 1", () => {
+    // The file has them out of order, and b in two runs.
+    add_lines(lines("b", 0, 250) + lines("d", 0, 2) + lines("c", 0, 2) + lines("a", 0, 2))
+    add_lines(lines("b", 250, 300))
+    var names = "", damaged = 0, reads = 0, refused = List<Text>()
+    for i, (name, first_byte, runs) in [
+      ("a", 5120, 1),
+      ("b", 0, 2),
+      ("c", 4608, 1),
+      ("d", 4096, 1),
+    ] {
+      ailment = ailments.series[i]
+      reads += runs
+      if ailment.is_changed { flip_bit("db/pages", first_byte) }
+      if ailment.is_refused { refused.push("Disk.read_at, {reads}") }
+      if ailment.is_changed and not ailment.is_refused { damaged += 1 }
+      if ailment.is_changed or ailment.is_refused { names.add("{name}\n") }
+    }
+
+    // The last byte holds no reading, so only the file's size shows this cut.
+    contents = contents_of("db/pages")
+    if ailments.is_cut_short { write_file("db/pages", contents[..contents.size - 1]) }
+    is_cut_seen = ailments.is_cut_short and not ailments.is_size_refused
+    calls = if ailments.is_size_refused { refused + ["Disk.size, 1"] } else { refused }
+
+    checked = run_failing("check db", calls)
+    expect checked.stdout == names
+    expect checked.exit_code
+      == if damaged > 0 or is_cut_seen { 4 } else if calls.is_empty() { 0 } else { 3 }
+    expect checked.stderr.contains("found damage in {damaged} series") == (damaged > 0)
+    expect checked.stderr.contains("couldn't read {refused.size} series") == (refused.size > 0)
+    expect checked.stderr.contains("has been cut short") == is_cut_seen
+    expect checked.stderr.contains(disk_error) == (calls.size > 0)
+  })
+}

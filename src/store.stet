@@ -343,6 +343,9 @@ pub data Damage { series: List<Text>, is_cut_short: Bool }
 
 // Reads every series, and returns the names of those that are damaged.
 pub fn Snapshot.find_damage(self) -> Damage {
+  // Whatever the disk does, it reaches the end and keeps what it found.
+  claim succeeds
+
   claim if succeeds {
     every name, _ in @catalog.series {
       result.series.has(name) or Snapshot.read(name: name) returned _

@@ -26,6 +26,8 @@
 6. Damaged bytes are reported, and never printed as readings.
 7. The number of jumps that a read reports is the number that it made.
 8. Wherever its input is cut off, `add` never stores a reading from an unfinished line.
+9. Once the store is open, `check` tries every series, names exactly those it couldn't read back
+   intact, and succeeds only if there are none.
 
 ## Other rules
 - A name is one word of UTF-8 with no control characters, and case matters. Blank lines are skipped,
@@ -52,5 +54,7 @@
 - `add` waits for the commands that are reading when it arrives, and later ones wait for it.
 - A damaged series can't be read, but still takes readings, and the others aren't affected. If the
   file of pages has been cut short, no batch is added. If it's missing, the whole store is damaged.
-- A read that the disk refuses isn't counted as damage. It stops the command, even `check`, with 3.
+- A read that the disk refuses isn't counted as damage. It stops any command but `check` with 3.
+  If it's the size of the file of pages that's refused, `check` still names the series that it found,
+  and exits with 3 unless one of them is damaged.
 - `init` refuses a folder that has a catalog, or pages whose catalog is missing.

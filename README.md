@@ -28,10 +28,11 @@ Build it with `stet build -o tmp/histories`, and put that on your PATH.
 | `read STORE SERIES` | Prints a series, and then on standard error how many jumps that took. A series in one run takes none. |
 | `list STORE` | Prints each series' runs, and how many pages it has in reserve. `3-5,9` is two runs, and `0:1` is slot 1 of the shared page 0. |
 | `stats STORE` | Prints the settings, and how the file's pages are used. |
-| `check STORE` | Reads every series, and prints the names of any that are damaged. |
+| `check STORE` | Reads every series, and prints the names of any that are damaged or that the disk won't read. Standard error counts the two kinds separately. |
 
 It exits with 1 if it refuses the input or can't find the store or the series, with 2 for a wrong
 command line, with 3 if a file can't be read or written, and with 4 if the store is damaged.
+`check` exits with 4 if it found any damage, and otherwise with 3 if a series couldn't be read.
 Commands may run at the same time.
 
 The last line of a batch needs its newline, or the whole batch is refused as cut off. A cut exactly

@@ -8,7 +8,7 @@ import ./catalog { Catalog, Late, Settings }
 import ./pages
 import ./readings { cell_bytes }
 import ./reports
-import ./store { StoreError }
+import ./store { Findings, StoreError }
 
 // Keeps many growing series, each in a few contiguous runs of pages.
 type Command =
@@ -17,7 +17,7 @@ type Command =
   | read(store: cli.File, series: Text)  // print a series, and report its jumps
   | list(store: cli.File)  // print where each series is
   | stats(store: cli.File)  // print how the pages are used
-  | check(store: cli.File)  // read every series, and print the names of any that are damaged
+  | check(store: cli.File)  // read every series, and name any that are damaged or unreadable
 
 Command is cli.Cli
 
@@ -25,8 +25,9 @@ Command is cli.Cli
 // don't cover.
 claim never uses files except [files.read, store.create, store.add, store.lock]
 
+const cut_short_message = "the file of pages has been cut short"
+
 data BadLine { number: Int, error: LineError }
-data FoundDamage { count: Int }
 
 table Exit  | code: u8 {
   refused   | 1
@@ -94,14 +95,13 @@ fn print_report(folder: Path, describe: fn(Catalog) -> Text) {
 fn check(folder: Path) {
   claim if succeeds {
     any store.Snapshot.find_damage(_) returned found {
-      found.series.is_empty() and not found.is_cut_short
+      found.damaged.is_empty() and found.unreadable.is_empty() and not found.is_cut_short
     }
   }
 
-  damage = store.open(folder).find_damage()
-  io.with_stdout(print => for name in damage.series { print("{name}\n") })
-  if damage.is_cut_short { fail pages.TooShort {} }
-  if not damage.series.is_empty() { fail FoundDamage { count: damage.series.size } }
+  findings = store.open(folder).find_damage()
+  io.with_stdout(print => for name in findings.names() { print("{name}\n") })
+  if findings != Findings {} { fail findings }
   io.print_error("every series is intact")
 }
 
@@ -136,6 +136,24 @@ fn report_store_error(error: StoreError) -> u8 {
   }
 }
 
+fn report_findings(found: Findings) -> u8 {
+  var problems = List<Text>()
+  if found.is_cut_short { problems.push(cut_short_message) }
+  if not found.damaged.is_empty() { problems.push("found damage in {found.damaged.size} series") }
+  if found.disk_error is some(error) {
+    what = if found.unreadable.is_empty() {
+      "the file's size"
+    } else {
+      "{found.unreadable.size} series"
+    }
+
+    problems.push("couldn't read {what}: {error}")
+  }
+
+  has_damage = found.is_cut_short or not found.damaged.is_empty()
+  report(if has_damage { :damaged } else { :io_failed }, problems.join("; "))
+}
+
 fn main() -> u8 {
   command = cli.read<Command>("histories") catch e { return cli.report(e) }
   run(command) catch failure {
@@ -146,8 +164,8 @@ fn main() -> u8 {
         "{late.name} already has readings up to {time.Timestamp.of(late.last)}, so nothing was added",
       )
       StoreError(error) => report_store_error(error)
-      FoundDamage(found) => report(:damaged, "found damage in {found.count} series")
-      pages.TooShort(_) => report(:damaged, "the file of pages has been cut short")
+      Findings(found) => report_findings(found)
+      pages.TooShort(_) => report(:damaged, cut_short_message)
       io.Error(error) => report(:io_failed, "{error}")
     }
   }

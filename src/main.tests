@@ -174,9 +174,10 @@ test "a file of pages that was cut short isn't added to, and what's left still r
     write_file("db/pages", contents_of("db/pages")[..4100])
     expect succeed("read db a").stdout == history("a", 2)
     expect run_command("read db b") == failure(4, "the series b is damaged")
-    cut_short = failure(4, "the file of pages has been cut short")
-    expect run_command("add db") == cut_short
-    expect run_command("check db") == CommandResult { ..cut_short, stdout: "b\n" }
+    cut_short = "the file of pages has been cut short"
+    expect run_command("add db") == failure(4, cut_short)
+    expect run_command("check db")
+      == CommandResult { ..failure(4, "{cut_short}; found damage in 1 series"), stdout: "b\n" }
   })
 }
 
@@ -349,6 +350,18 @@ test "check goes on past a series that the disk won't read" with scenarios {
       ..failure(4, "found damage in 1 series; couldn't read 1 series: {disk_error}"),
       stdout: "a\nc\n",
     }
+  })
+}
+
+test "what the disk refuses isn't damage, and still stops read" with scenarios {
+  (arguments, call, stdout, message) = each(
+    ("check db", "Disk.read_at, 2", "b\n", "couldn't read 1 series: {disk_error}"),
+    ("check db", "Disk.size, 1", "", "couldn't read the file's size: {disk_error}"),
+    ("read db a", "Disk.read_at, 1", "", "{disk_error}"),
+  )
+  with_store("", () => {
+    add_lines(lines("a", 0, 2) + lines("b", 0, 2))
+    expect run_failing(arguments, [call]) == CommandResult { ..failure(3, message), stdout }
   })
 }
 

@@ -338,28 +338,45 @@ pub fn Snapshot.read(self, name: Str) -> Fetched {
   fetched
 }
 
-// A file that's cut short may have lost only empty pages, and so no series.
-pub data Damage { series: List<Text>, is_cut_short: Bool }
+// What's wrong with a store. One that's intact has the defaults.
+pub data Findings {
+  damaged: List<Text> = [],
+  unreadable: List<Text> = [],   // The disk refused these, so they may or may not be damaged.
+  is_cut_short: Bool = false,    // Such a file may have lost only empty pages, and so no series.
+  disk_error: io.Error? = none,  // the first refusal, of a series or of the file's size
+}
 
-// Reads every series, and returns the names of those that are damaged.
-pub fn Snapshot.find_damage(self) -> Damage {
+// The series that didn't read back intact.
+pub fn Findings.names(self) -> List<Text> { (@damaged + @unreadable).sorted() }
+
+// Tries to read every series.
+pub fn Snapshot.find_damage(self) -> Findings {
   // Whatever the disk does, it reaches the end and keeps what it found.
   claim succeeds
+  claim every name, _ in @catalog.series {
+    result.damaged.has(name) or result.unreadable.has(name) or Snapshot.read(name: name) returned _
+  }
 
-  claim if succeeds {
-    every name, _ in @catalog.series {
-      result.series.has(name) or Snapshot.read(name: name) returned _
+  claim every name in result.damaged { Snapshot.read(name: name) failed StoreError(_) }
+  claim every name in result.unreadable { Snapshot.read(name: name) failed io.Error(_) }
+
+  var found = Findings {}
+  for name in @catalog.series.keys().sorted() {
+    _ = @read(name) catch failure {
+      match failure {
+        StoreError(_) => found.damaged.push(name)
+        io.Error(error) => {
+          found.unreadable.push(name)
+          found.disk_error = found.disk_error else error
+        }
+      }
     }
   }
 
-  claim if succeeds {
-    every name in result.series { Snapshot.read(name: name) failed }
+  found.is_cut_short = (@file.size() < @catalog.end * cell_bytes) catch error {
+    found.disk_error = found.disk_error else error
+    false
   }
 
-  var damaged = List<Text>()
-  for name in @catalog.series.keys().sorted() {
-    _ = @read(name) catch StoreError.damaged_series(_) { damaged.push(name) }
-  }
-
-  Damage { series: damaged, is_cut_short: @file.size() < @catalog.end * cell_bytes }
+  found
 }

@@ -113,7 +113,7 @@ test "a move whose rename wasn't synced isn't undone once its old page has been 
   Disk.power_loss_after = each(0..12)
   _ = add("db", batch_of(lines("c", 0, 100))) catch _ {}
   Disk.restart(each(0..9))
-  expect open("db").find_damage() == Damage { series: [], is_cut_short: false }
+  expect open("db").find_damage() == Findings {}
 }
 
 table Concurrent | arguments: Str | input: Text {

@@ -78,7 +78,10 @@ that's being read, is held in memory at about 32 bytes for each reading.
 - A read fetches the series' readings in order, and reports the number of jumps that it made. It
   refuses a series whose bytes and file are intact only if the disk fails. A reading's 16 bytes decode
   to the same time and value.
-- `check` names only series whose read failed, and succeeds only if every series was read.
+- Once the store is open, `check` tries every series, whatever the disk refuses. Unless its output is
+  lost, it prints the name of each that it didn't read back intact and no other, in order. It succeeds
+  only if there are none.
+- A line that reaches the parser without a newline adds nothing to the batch.
 - No series has more runs than the store allows, and `init` saves the settings that it was given.
 - If a batch makes the file longer, no idle series is left with an empty page. The file then ends with
   a series of that batch, and no stretch of the old file that's still unused, counting the pages
@@ -92,8 +95,9 @@ that's being read, is held in memory at about 32 bytes for each reading.
 - They assume that the file holds what was written to it and nothing else changes it, that a sync
   makes writes durable, and that `io.save` replaces the catalog whole. They put the calls in a safe
   order, but have no model of a power cut.
-- They start from the parsed batch and end at the bytes that are read. Parsing lines, and printing
-  readings and counts, are only tested.
+- Those about readings start from the parsed batch and end at the bytes that are read. Splitting the
+  input into lines, parsing them, refusing a cut-off batch or an invisible character, and printing
+  readings and counts, are only tested. So is whether `check` exits with 3 or 4.
 - They show that the lock is taken. That it's held to the end, keeps others out, and comes to a batch
   while readers keep arriving, is only tested.
 - They cover the calls that return, and don't rule out a panic. The checks below stop a bad plan with

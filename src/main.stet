@@ -92,7 +92,20 @@ fn print_report(folder: Path, describe: fn(Catalog) -> Text) {
   io.with_stdout(print => print(text))
 }
 
+spec fn as_lines(names: [Text]) -> [u8] { names.flat_map(name => "{name}\n".bytes) }
+
+fn print_names(names: [Text]) {
+  claim if succeeds { io.printed() == as_lines(names) }
+
+  io.with_stdout(print => for name in names { print("{name}\n") })
+}
+
 fn check(folder: Path) {
+  // Once the store is open, only lost output keeps it from printing what was found.
+  claim store.open failed
+    or print_names failed
+    or any store.Snapshot.find_damage(_) returned found { io.printed() == as_lines(found.names()) }
+
   claim if succeeds {
     any store.Snapshot.find_damage(_) returned found {
       found.damaged.is_empty() and found.unreadable.is_empty() and not found.is_cut_short
@@ -100,7 +113,7 @@ fn check(folder: Path) {
   }
 
   findings = store.open(folder).find_damage()
-  io.with_stdout(print => for name in findings.names() { print("{name}\n") })
+  print_names(findings.names())
   if findings != Findings {} { fail findings }
   io.print_error("every series is intact")
 }

@@ -347,7 +347,11 @@ pub data Findings {
 }
 
 // The series that didn't read back intact.
-pub fn Findings.names(self) -> List<Text> { (@damaged + @unreadable).sorted() }
+pub fn Findings.names(self) -> List<Text> {
+  claim result.is_sorted() and is_permutation(result, @damaged + @unreadable)
+
+  (@damaged + @unreadable).sorted()
+}
 
 // Tries to read every series.
 pub fn Snapshot.find_damage(self) -> Findings {

@@ -1,22 +1,5 @@
 # Notes
 
-## Open questions about the spec
-- **What is a reading?** The spec doesn't say. Here it's a time and one number, so a cow's yield and
-  her temperature are two series.
-- **What does "in order" mean for a reading that arrives late?** Here the times in a series have to
-  rise, and a batch with a late or repeated reading is refused whole. So a batch that's sent again
-  after a crash is never stored twice, but a gap can't be filled in afterward.
-- **May a reading be dated in the future?** Here one that's more than a day ahead of the machine's
-  clock is refused, since it would shut its series to every true reading until that date.
-- **When is a series idle?** Here it's when the series has received nothing while the store's clock
-  moved on by `--idle-days`. The store's clock is the time of its newest reading, so replaying old
-  data behaves as it did live, and a store that was switched off for a month has no idle series.
-  A series that's being filled with readings older than that clock counts as active. So if one of
-  today's readings is stored before years of old ones, nothing goes idle while they're replayed.
-- **Must the store survive a disk that garbles a whole page when the power fails?** Here new readings
-  are written beside old ones, so such a disk could damage up to eight series on a shared page, and
-  that's only reported. Surviving it would take a second copy of each page that's being added to.
-
 ## Rules that must always hold
 1. A series reads back complete and in order, whenever a move was killed.
 2. A batch is stored whole or not at all, and once it's acknowledged a power cut doesn't lose it.
@@ -30,6 +13,18 @@
    intact, and succeeds only if there are none.
 
 ## Other rules
+- A reading is a time and one number, so a cow's yield and her temperature are two series.
+- The times in a series have to rise, and a batch with a late or repeated reading is refused whole.
+  So a batch that's sent again is never stored twice, but a gap can't be filled in afterward.
+- A reading that's more than a day ahead of the machine's clock is refused, since it would shut its
+  series to every true reading until that date.
+- A series is idle when it has received nothing while the store's clock moved on by `--idle-days`.
+  That clock is the time of the store's newest reading, even during a replay, so a store that was
+  switched off for a month has no idle series. A series that's being filled with readings older than
+  the clock counts as active. So if one of today's readings is stored before years of old ones,
+  nothing goes idle while they're replayed.
+- A disk that garbles a whole page when the power fails can damage up to eight series that share it.
+  That's reported, and not survived.
 - A name is one word of UTF-8 with no control characters, and case matters. Blank lines are skipped,
   and so is a byte-order mark at the start of any line.
 - A series that's already stored under a name with an invisible character is still listed, read and

@@ -49,7 +49,7 @@
 - `add` waits for the commands that are reading when it arrives, and later ones wait for it.
 - A damaged series can't be read, but still takes readings, and the others aren't affected. If the
   file of pages has been cut short, no batch is added. If it's missing, the whole store is damaged.
-- A read that the disk refuses isn't counted as damage. It stops any command but `check` with 3.
-  If it's the size of the file of pages that's refused, `check` still names the series that it found,
-  and exits with 3 unless one of them is damaged.
+- A read that the disk refuses isn't counted as damage. It stops the command with 3, except that
+  `check` goes on once the store is open. If the size of the file of pages is refused, `check` still
+  names the series that it found, and exits with 3 unless one of them is damaged.
 - `init` refuses a folder that has a catalog, or pages whose catalog is missing.

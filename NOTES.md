@@ -1,21 +1,37 @@
 # Notes
 
+## Open questions
+- A series that a merge empties has its room "free from the next batch on", but if it's idle, rule 4
+  wants its reservation back before the file grows. Rule 4 wins: the same batch may take those empty
+  pages, but only if the file would otherwise grow.
+
 ## Rules that must always hold
 1. A series reads back complete and in order, whenever a move was killed.
-2. A batch is stored whole or not at all, and once it's acknowledged a power cut doesn't lose it.
+2. A batch, whether it's added or merged, is stored whole or not at all, and once it's acknowledged a
+   power cut doesn't lose it.
 3. No series occupies more than the allowed number of runs.
 4. Room reserved for idle series is taken back before the file is allowed to grow.
 5. One series' readings never overwrite another's.
 6. Damaged bytes are reported, and never printed as readings.
 7. The number of jumps that a read reports is the number that it made.
-8. Wherever its input is cut off, `add` never stores a reading from an unfinished line.
+8. Wherever its input is cut off, neither `add` nor `merge` acts on an unfinished line.
 9. Once the store is open, `check` tries every series, names exactly those it couldn't read back
    intact, and succeeds only if there are none.
+10. After a merge, every series reads back in order with exactly its old readings and the batch's
+    changes.
+11. Sending the same merge again straight away changes nothing.
+12. Without `--replace`, no stored reading is ever changed or lost.
+13. A merge never makes a damaged series pass as intact.
 
 ## Other rules
 - A reading is a time and one number, so a cow's yield and her temperature are two series.
-- The times in a series have to rise, and a batch with a late or repeated reading is refused whole.
-  So a batch that's sent again is never stored twice, but a gap can't be filled in afterward.
+- The times in a series have to rise, and `add` refuses a whole batch that has a late or repeated
+  reading. So a batch that's sent again is never stored twice. Only `merge` fills in a gap.
+- A merge of a batch that `add` would accept leaves the store just as `add` would. One with skipped
+  lines leaves it just as it would without them.
+- A merge reports a bad line first, then a damaged series, and then a conflict with the store. Of
+  several damaged series, it names the one that the batch mentions first.
+- Two lines of a merge that withdraw the same reading agree. A withdrawal and a value don't.
 - A reading that's more than a day ahead of the machine's clock is refused, since it would shut its
   series to every true reading until that date.
 - A series is idle when it has received nothing while the store's clock moved on by `--idle-days`.
@@ -23,6 +39,10 @@
   switched off for a month has no idle series. A series that's being filled with readings older than
   the clock counts as active. So if one of today's readings is stored before years of old ones,
   nothing goes idle while they're replayed.
+- Only an added reading makes a series active, and not one that's replaced or withdrawn.
+- Withdrawing the newest reading turns the clock back. A series that was last active after the new
+  clock, even by a reading in the same batch, counts as last active at it. An emptied store's clock
+  is as after `init`.
 - A disk that garbles a whole page when the power fails can damage up to eight series that share it.
   That's reported, and not survived.
 - A name is one word of UTF-8 with no control characters, and case matters. Blank lines are skipped,
@@ -40,15 +60,21 @@
 - A series that's idle by the end of its own batch gets no new reservation. If its readings fit in
   the room that it has, it fills that before any is taken back.
 - Recent pace is measured over the 30 to 60 days up to the series' own last reading, silent days too.
+  It goes by the history as it now stands.
+- A series that a merge changes at or before its last reading is moved whole, to one run, or to a
+  slot if it fits in one. If it's idle, it gets no reservation there.
 - A gap suits a new run if it holds the readings and at least half of the reservation. So the file
   can grow while it has smaller gaps.
-- Pages that a move leaves are free from the next batch on. The file never shrinks.
-- Nothing removes a reading or a series, and the settings can't be changed after `init`.
-- If `add` is killed, or says that the batch may or may not be stored, send it again before any
-  later one. It's either added, or refused because it's there already.
-- `add` waits for the commands that are reading when it arrives, and later ones wait for it.
-- A damaged series can't be read, but still takes readings, and the others aren't affected. If the
-  file of pages has been cut short, no batch is added. If it's missing, the whole store is damaged.
+- Room that a moved or emptied series leaves is free from the next batch on. The file never shrinks.
+- Only `merge --replace` removes a reading, and a series that's left with none is gone.
+- The settings can't be changed after `init`.
+- If `add` or `merge` is killed, or says that the batch may or may not be stored, send it again
+  before any later one. If it's there already, `add` refuses it and `merge` skips it.
+- A batch waits for the commands that are reading when it arrives, and later ones wait for it.
+- A damaged series can't be read, but still takes readings after its last, and the others aren't
+  affected. A merge with any line at or before that reading is refused, so it can't mend the series.
+- If the file of pages has been cut short, no batch is stored. If it's missing, the whole store is
+  damaged.
 - A read that the disk refuses isn't counted as damage. It stops the command with 3, except that
   `check` goes on once the store is open. If the size of the file of pages is refused, `check` still
   names the series that it found, and exits with 3 unless one of them is damaged.

@@ -40,6 +40,7 @@ pub table LineError | message: Str {
   bad_value         | "expected a number as the value"
   in_future         | "the time is more than a day in the future"
   out_of_order      | "the time isn't after that of the series' previous line"
+  conflict          | "it's in conflict with an earlier line for the same series and time"
 }
 
 pub fn Batch.new() -> Batch { Batch { by_series: Map() } }
@@ -69,13 +70,15 @@ pub fn Batch.add(edit self, name: Str, reading: Reading) {
 // U+200D aren't among them, since some languages need those to spell a name.
 fn is_invisible(c: Char) -> Bool { c is '\u{ad}' | '\u{200b}' | '\u{2060}' | '\u{feff}' }
 
-// Takes a line as it arrived, with its ending if it has one.
-pub fn Batch.add_line(edit self, line: [u8], now: Moment) {
-  // Only its newline shows that a line is whole.
-  claim line.last() == '\n' or identical(self, old self)
+// A line whose name and time have been checked. Its value is still text, since a merge allows `-`.
+pub data Line { name: Str, time: Moment, value_text: Str }
 
+pub fn Line.value(self) -> F64 { @value_text.to_float() else fail LineError.bad_value }
+
+// Takes a line as it arrived, with its ending if it has one. Returns none if it's blank.
+pub fn parse_line(line: [u8], now: Moment) -> Line? {
   decoded = line.utf8()
-  if decoded is some(all) and all.is_blank() { return }  // A byte-order mark counts as blank.
+  if decoded is some(all) and all.is_blank() { return none }  // A byte-order mark counts as blank.
   if line.last() != '\n' { fail LineError.unfinished }
   var text = decoded else fail LineError.not_utf8
 
@@ -86,6 +89,13 @@ pub fn Batch.add_line(edit self, line: [u8], now: Moment) {
   if name.chars.any(c => c.is_unsafe_to_print()) { fail LineError.bad_name }
   taken_at = time.parse(time_text) else fail LineError.bad_time
   if taken_at > now + max_time_ahead { fail LineError.in_future }
-  value = value_text.to_float() else fail LineError.bad_value
-  @add(name, Reading { time: taken_at, value })
+  Line { name, time: taken_at, value_text }
+}
+
+pub fn Batch.add_line(edit self, line: [u8], now: Moment) {
+  // Only its newline shows that a line is whole.
+  claim line.last() == '\n' or identical(self, old self)
+
+  parsed = parse_line(line, now) else return
+  @add(parsed.name, Reading { time: parsed.time, value: parsed.value() })
 }

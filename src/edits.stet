@@ -1,0 +1,25 @@
+// What the lines of a merge ask for. They may come in any order of time, and may repeat each other.
+import ./batch { LineError, parse_line }
+
+// The value that a series should have at some time, or none if it should have no reading then.
+pub data Edit { value: F64?, line_number: Int }
+
+pub type Edits {
+  pub readonly may_replace: Bool,
+  pub readonly by_series: Map<Text, Map<Moment, Edit>> = Map(),
+  pub readonly line_count: Int = 0,  // This counts repeated lines, but not blank ones.
+}
+
+pub fn Edits.new(may_replace: Bool) -> Edits { Edits { may_replace } }
+
+pub fn Edits.add_line(edit self, line: [u8], line_number: Int, now: Moment) {
+  // Only its newline shows that a line is whole. A `-` may be all that's left of a negative value.
+  claim line.last() == '\n' or identical(self, old self)
+
+  parsed = parse_line(line, now) else return
+  value = if @may_replace and parsed.value_text == "-" { none } else { some(parsed.value()) }
+  edit by_time = @by_series.get_or_insert(parsed.name, Map())
+  first = by_time.get_or_insert(parsed.time, Edit { value, line_number })
+  if first.value != value { fail LineError.conflict }
+  @line_count += 1
+}

@@ -5,7 +5,7 @@ import cli
 import crc
 import ./batch { Arrivals, Batch }
 import ./growth
-import ./layout { Cells, Layout, Placement, Run, Transfer, cells_of, page_cells }
+import ./layout { Cells, Layout, Placement, Run, Span, Transfer, cells_of, page_cells }
 import ./pace { Pace }
 import ./placing { Request }
 import ./readings { cell_bytes, encoded }
@@ -138,6 +138,14 @@ pub spec fn Plan.adds(self, batch: Batch, was: Catalog, now: Catalog) -> Bool {
     }
 }
 
+// What a merge asks of the catalog. A series that changes at or before its last reading can't be
+// written in place, so it's dropped, and any readings that it still has come again in the batch.
+pub data Revision {
+  batch: Batch = Batch.new(),
+  dropped: Set<Text> = Set(),
+  only_corrected: Set<Text> = Set(),  // These gain no reading, and so don't become active.
+}
+
 // A batch has a reading that isn't after `last`, the latest that's stored in its series.
 pub data Late { name: Text, last: Moment }
 
@@ -254,11 +262,58 @@ pub fn Catalog.add(edit self, batch: Batch) -> Plan {
   }
 
   @refuse_late(batch)
+  spec saved = self
   @observe(batch)
-  spec saved = old self
+  @append_all(batch, Space.around(@runs(), @end), [], proof_only(saved))
+}
+
+pub fn Catalog.revise(edit self, revision: Revision) -> Plan {
+  saved = copy self
+  @series.retain((name, _) => not revision.dropped.has(name))
+  @observe(revision.batch)
+  for name, edit one in @series {
+    if revision.only_corrected.has(name) { one.active_at = saved.series[name].active_at }
+  }
+
+  @reset_clock()
+
+  // The saved catalog points to the dropped series' room until the switch, so that isn't free.
+  space = Space.around(saved.runs(), @end)
+  abandoned = @abandoned_reservations(revision.dropped, saved)
+  @append_all(revision.batch, space, abandoned, proof_only(saved))
+}
+
+// Sets the clock to the newest reading that's left, and lets no series be active after that.
+fn Catalog.reset_clock(edit self) {
+  newest = @series.map((_, one) => one.pace.last_time()).max() else before_any_reading
+  for _, edit one in @series { one.active_at = min(one.active_at, newest) }
+  @clock = newest
+}
+
+// Returns the reservations that dropped series had in `saved`, if those series are idle. Like any
+// other idle reservation, they have to be taken back before the file grows.
+fn Catalog.abandoned_reservations(self, dropped: Set<Text>, saved: Catalog) -> List<Span> {
+  var spans = List<Span>()
+  for name in dropped {
+    var was = copy saved.series[name]
+    is_idle = (@series.get(name) else was).is_idle(@clock, @settings)
+    if is_idle and was.layout.trim() is some(span) { spans.push(span) }
+  }
+
+  spans
+}
+
+// Places a batch that has been observed.
+fn Catalog.append_all(
+  edit self,
+  batch: Batch,
+  take space: Space,
+  abandoned: [Span],
+  saved: ProofOnly<Catalog>,
+) -> Plan {
   spec observed = self
   spec var grown_for: Text = ""
-  var space = Space.around(@runs(), @end), steps = List<Step>(), reclaimed: Int? = none
+  var steps = List<Step>(), reclaimed: Int? = none
   order = @placing_order(batch)
   for name in order {
     invariant @settings == saved.settings and @end == saved.end and space.end >= @end
@@ -298,7 +353,7 @@ pub fn Catalog.add(edit self, batch: Batch) -> Plan {
     spec end_before = space.end
     arrivals = batch.by_series[name]
     steps.push(
-      @append(name, arrivals, edit space, edit reclaimed, proof_only(batch), proof_only(saved))
+      @append(name, arrivals, edit space, edit reclaimed, abandoned, proof_only(batch), saved)
     )
     spec grown_for = if space.end > end_before { name } else { grown_for }
   }
@@ -332,6 +387,7 @@ fn Catalog.append(
   arrivals: Arrivals,
   edit space: Space,
   edit reclaimed: Int?,
+  abandoned: [Span],
   batch: ProofOnly<Batch>,
   saved: ProofOnly<Catalog>,
 ) -> Step {
@@ -373,7 +429,7 @@ fn Catalog.append(
   }
 
   count = arrivals.readings.size
-  placement = @place(name, count, edit space, edit reclaimed, batch, saved)
+  placement = @place(name, count, edit space, edit reclaimed, abandoned, batch, saved)
   spec placed = self
   spec size = @series[name].layout.suitable_size(count, @settings.max_runs, placement)
   step = @series[name].append(arrivals, placement)
@@ -410,6 +466,7 @@ fn Catalog.place(
   count: Cells,
   edit space: Space,
   edit reclaimed: Int?,
+  abandoned: [Span],
   batch: ProofOnly<Batch>,
   saved: ProofOnly<Catalog>,
 ) -> Placement {
@@ -466,7 +523,7 @@ fn Catalog.place(
   // Each try makes a new request, since this series may be among those that are reclaimed.
   if @request(name, count).place(edit space) is some(placement) { return placement }
   if reclaimed is none {
-    reclaimed = reclaim(edit @series, @clock, @settings, edit space)
+    reclaimed = reclaim(edit @series, @clock, @settings, abandoned, edit space)
     prove every other: Text { @has_not_grown(other, old self) }
     prove every other: Text {
       every cell: Int {
@@ -563,6 +620,7 @@ fn reclaim(
   edit series: Map<Text, Series>,
   clock: Moment,
   settings: Settings,
+  abandoned: [Span],
   edit space: Space,
 ) -> Int {
   claim idle_reserve_nothing(series, clock, settings)
@@ -594,7 +652,8 @@ fn reclaim(
       }
   }
 
-  var freed = 0
+  for span in abandoned { space.give_back(span) }
+  var freed = abandoned.sum(span => span.size)
   for _, edit one in series {
     if one.is_idle(clock, settings) and one.layout.trim() is some(span) {
       space.give_back(span)

@@ -264,6 +264,73 @@ test "a saved catalog in which a run has two owners is damaged, though its check
   expect store.add("db", Batch.new()) fails StoreError.damaged_catalog
 }
 
+// Returns a batch in which each series has six readings a day, from the epoch on.
+fn steady(counts: [(Str, Int)]) -> Batch {
+  var batch = Batch.new()
+  for (name, count) in counts {
+    for i in 1..=count {
+      batch.add(name, Reading { time: Moment.epoch() + 4h * i, value: 0.0 })
+    }
+  }
+
+  batch
+}
+
+// Drops a series, which gains no reading, and adds the batch.
+fn Farm.correct(edit self, name: Text, take batch: Batch) -> Plan {
+  before = copy @catalog
+  names = Set.of([name])
+  plan = @catalog.revise(Revision { batch, dropped: names, only_corrected: names })
+  expect audit.is_safe_to_write(plan, before) and audit.is_sound(@catalog)
+  plan
+}
+
+test "a corrected series moves, and reserves by the pace of what it now has" {
+  var farm = farm_with_reservation()
+  _ = farm.correct("a", steady([("a", 600)]))
+  expect farm.pages_of("a") == [(5, 5)]
+  _ = farm.correct("a", steady([("a", 200)]))
+  expect farm.pages_of("a") == [(0, 2)]
+}
+
+// As above, but "a" is idle, and "b" has a slot on page 5.
+fn farm_with_idle_reservation() -> Farm {
+  var farm = farm_with_reservation()
+  _ = farm.add(1, [("b", 1)])
+  _ = farm.add(365, [("b", 1)])
+  farm
+}
+
+test "an idle series stays idle when it's corrected, and its old reservation is taken back" {
+  var farm = farm_with_idle_reservation()
+  expect farm.correct("a", steady([("a", 500)])).reclaimed == 2 * page_cells
+  expect farm.pages_of("a") == [(3, 2)] and farm.catalog.end == 6 * page_cells
+  expect farm.catalog.series["a"].active_at == Moment.epoch() + 24h * 100
+}
+
+test "the room of a series that's gone is used by the next batch, and not by the same one" {
+  var farm = farm_with_reservation()
+  _ = farm.correct("a", steady([("b", 100)]))
+  expect farm.catalog.series.keys() == ["b"] and farm.pages_of("b") == [(5, 1)]
+  _ = farm.catalog.add(steady([("c", 100)]))
+  expect farm.pages_of("c") == [(0, 1)]
+}
+
+test "the file doesn't grow past the reservation of an idle series that the batch empties" {
+  var farm = farm_with_idle_reservation()
+  _ = farm.correct("a", steady([("c", 100)]))
+  expect farm.pages_of("c") == [(3, 1)] and farm.catalog.end == 6 * page_cells
+}
+
+test "the clock goes back to the newest reading that's left, or to where it began" {
+  var farm = farm_with_idle_reservation()
+  _ = farm.correct("b", steady([("c", 1)]))
+  newest = Moment.epoch() + 24h * 100
+  expect farm.catalog.clock == newest and farm.catalog.series["c"].active_at == newest
+  for name in ["a", "c"] { _ = farm.correct(name, Batch.new()) }
+  expect farm.catalog == Catalog { ..Catalog.new(Settings {}), end: 6 * page_cells }
+}
+
 // These are on either side of a slot and a page.
 table Amount | count: Int {
   nothing    | 0

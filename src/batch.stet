@@ -66,6 +66,17 @@ pub fn Batch.add(edit self, name: Str, reading: Reading) {
   }
 }
 
+// Gives a series all of its readings at once.
+pub fn Batch.put(edit self, name: Str, take readings: List<Reading>) {
+  @by_series[name] = Arrivals { readings }
+}
+
+pub fn Batch.sort_by_rank(edit self, ranks: Map<Text, Int>) {
+  var entries = replace(edit @by_series, Map()).into_list()
+  entries.sort_by_int(entry => ranks[entry.0])
+  @by_series = Map.of_pairs(entries)
+}
+
 // A soft hyphen, a zero-width space, a word joiner or a byte-order mark. The joiners U+200C and
 // U+200D aren't among them, since some languages need those to spell a name.
 fn is_invisible(c: Char) -> Bool { c is '\u{ad}' | '\u{200b}' | '\u{2060}' | '\u{feff}' }

@@ -1,5 +1,6 @@
 import time
-import server/scenarios { CommandResult, run_command }
+import server/scenarios { CommandResult, read_file_bytes, run_command, write_file }
+import ./main
 
 // A series' readings are numbered from 0, and there are three a day. Each value is unique to its
 // series and its number, so a reading in the wrong place is noticed.
@@ -32,4 +33,23 @@ pub fn add_lines(input: Str) { _ = succeed("add db", input) }
 
 pub fn failure(exit_code: Int, message: Str) -> CommandResult {
   CommandResult { exit_code, stderr: "histories: {message}\n" }
+}
+
+pub fn with_store(options: Str, scene: fn()) {
+  scenarios.run(main.main, autostart: false, () => {
+    _ = succeed("init db {options}")
+    scene()
+  })
+}
+
+pub fn contents_of(path: Str) -> List<u8> { read_file_bytes(path) else panic("{path} exists") }
+
+pub fn flip_bit(path: Str, at: Int) {
+  var contents = contents_of(path)
+  contents[at] ^= 1
+  write_file(path, contents)
+}
+
+pub fn store_files(folder: Str) -> (List<u8>, List<u8>) {
+  (contents_of("{folder}/catalog"), contents_of("{folder}/pages"))
 }

@@ -5,6 +5,8 @@ import system
 import time
 import ./batch { Batch, LineError }
 import ./catalog { Catalog, Late, Settings }
+import ./edits { Edits }
+import ./merging { Conflict }
 import ./pages
 import ./readings { cell_bytes }
 import ./reports
@@ -14,6 +16,7 @@ import ./store { Findings, StoreError }
 type Command =
   | init(store: cli.File, Settings)  // make an empty store
   | add(store: cli.File, file: cli.FileOrDash?)  // add lines of SERIES TIME VALUE, all or none
+  | merge(store: cli.File, file: cli.FileOrDash?, MergeOptions)  // add lines in any order of time
   | read(store: cli.File, series: Text)  // print a series, and report its jumps
   | list(store: cli.File)  // print where each series is
   | stats(store: cli.File)  // print how the pages are used
@@ -21,9 +24,15 @@ type Command =
 
 Command is cli.Cli
 
+data MergeOptions {
+  replace: Bool,  // replace stored values that differ, and let the value - withdraw a reading
+}
+
+MergeOptions is cli.Cli
+
 // No command, even one that's added later, changes a store in any way that the claims in store.stet
 // don't cover.
-claim never uses files except [files.read, store.create, store.add, store.lock]
+claim never uses files except [files.read, store.create, store.add, store.merge, store.lock]
 
 const cut_short_message = "the file of pages has been cut short"
 
@@ -47,19 +56,16 @@ fn buffer_line(edit input: io.Reader) -> Int {
   searched
 }
 
-fn read_batch(file: Path?) -> Batch {
-  var input = io.reader_or_stdin(file), batch = Batch.new(), number = 0
+// Passes on each line, with its ending, and its number.
+fn read_lines(file: Path?, handle: fn([u8], Int) fails LineError) {
+  var input = io.reader_or_stdin(file), number = 0
   while input.fill(1) > 0 {
     size = buffer_line(edit input)
     number += 1
-    batch.add_line(input.buffered()[..size], Clock.now()) catch error {
-      fail BadLine { number, error }
-    }
+    handle(input.buffered()[..size], number) catch error { fail BadLine { number, error } }
 
     input.skip(size)
   }
-
-  batch
 }
 
 fn add(folder: Path, file: Path?) {
@@ -67,8 +73,17 @@ fn add(folder: Path, file: Path?) {
   claim if succeeds { store.add(folder) returned _ }
   claim before io.print_error(_) { store.add(folder) returned _ }
 
-  batch = read_batch(file)  // This comes first, so that slow input doesn't hold the lock.
+  // This comes first, so that slow input doesn't hold the lock.
+  var batch = Batch.new()
+  read_lines(file, (line, _) => batch.add_line(line, Clock.now()))
   io.print_error(reports.batch_summary(store.add(folder, batch)))
+}
+
+fn merge(folder: Path, file: Path?, may_replace: Bool) {
+  var edits = Edits.new(may_replace)
+  read_lines(file, (line, number) => edits.add_line(line, number, Clock.now()))
+  (merged, plan) = store.merge(folder, edits)
+  io.print_error(reports.merge_summary(merged, plan))
 }
 
 fn read(folder: Path, name: Str) {
@@ -126,6 +141,7 @@ fn run(command: Command) {
   match command {
     :init(folder, settings) => store.create(folder.path(), settings)
     :add(folder, file) => add(folder.path(), file?.path())
+    :merge(folder, file, options) => merge(folder.path(), file?.path(), options.replace)
     :read(folder, name) => read(folder.path(), name)
     :list(folder) => print_report(folder.path(), reports.listing)
     :stats(folder) => print_report(folder.path(), reports.stats)
@@ -147,6 +163,15 @@ fn report_store_error(error: StoreError) -> u8 {
     :damaged_series(name) => report(:damaged, "the series {name} is damaged")
     :unconfirmed(cause) => report(:io_failed, "the batch may or may not be stored: {cause}")
   }
+}
+
+fn report_conflict(conflict: Conflict) -> u8 {
+  Conflict { line_number, name, stored, given, .. } = conflict
+  report(
+    :refused,
+    "line {line_number}: conflict: {name} at {time.Timestamp.of(conflict.time)} "
+      + "is {stored} in the store and {given} here, so nothing was merged",
+  )
 }
 
 fn report_findings(found: Findings) -> u8 {
@@ -176,6 +201,7 @@ fn main() -> u8 {
         :refused,
         "{late.name} already has readings up to {time.Timestamp.of(late.last)}, so nothing was added",
       )
+      Conflict(conflict) => report_conflict(conflict)
       StoreError(error) => report_store_error(error)
       Findings(found) => report_findings(found)
       pages.TooShort(_) => report(:damaged, cut_short_message)

@@ -1,12 +1,7 @@
 // These tests run the real main on a simulated machine.
-import server/scenarios { CommandResult, read_file_bytes, remove_file, run_command, write_file }
-import ./helpers { add_lines, failure, history, lines, succeed }
-
-fn with_store(options: Str, scene: fn()) {
-  scenarios.run(main, autostart: false, () => {
-    _ = succeed("init db {options}")
-    scene()
-  })
+import server/scenarios { CommandResult, remove_file, run_command, write_file }
+import ./helpers {
+  add_lines, contents_of, failure, flip_bit, history, lines, store_files, succeed, with_store,
 }
 
 test "readings from a file and from standard input read back in order" with scenarios {
@@ -126,18 +121,11 @@ test "init leaves an existing store alone, even if its catalog is lost" with sce
 test "a wrong command line, store or file has its own exit code" with scenarios {
   with_store("", () => {
     expect run_command("init other --max-runs 0").exit_code == 2
-    expect run_command(each("add other", "read other a"))
+    expect run_command(each("add other", "merge other", "read other a"))
       == failure(1, "there's no store in that folder; make one with init")
-    expect run_command("add db x") == failure(3, "\"x\": no such file or folder")
+    expect run_command(each("add db x", "merge db x"))
+      == failure(3, "\"x\": no such file or folder")
   })
-}
-
-fn contents_of(path: Str) -> List<u8> { read_file_bytes(path) else panic("{path} exists") }
-
-fn flip_bit(path: Str, at: Int) {
-  var contents = contents_of(path)
-  contents[at] ^= 1
-  write_file(path, contents)
 }
 
 test "a damaged series is never printed, even after a move, and the others still read"
@@ -161,7 +149,7 @@ test "damage anywhere in the catalog stops every command" (position: u16, cut: B
     catalog = contents_of("db/catalog")
     at = Int(position) % catalog.size
     if cut { write_file("db/catalog", catalog[..at]) } else { flip_bit("db/catalog", at) }
-    for command in ["add db", "read db a", "list db", "stats db", "check db"] {
+    for command in ["add db", "merge db", "read db a", "list db", "stats db", "check db"] {
       expect run_command(command) == failure(4, "the catalog is damaged or missing")
     }
   })
@@ -175,7 +163,7 @@ test "a file of pages that was cut short isn't added to, and what's left still r
     expect succeed("read db a").stdout == history("a", 2)
     expect run_command("read db b") == failure(4, "the series b is damaged")
     cut_short = "the file of pages has been cut short"
-    expect run_command("add db") == failure(4, cut_short)
+    expect run_command(each("add db", "merge db")) == failure(4, cut_short)
     expect run_command("check db")
       == CommandResult { ..failure(4, "{cut_short}; found damage in 1 series"), stdout: "b\n" }
   })
@@ -185,7 +173,7 @@ test "a store that has lost its file of pages is damaged" with scenarios {
   with_store("", () => {
     add_lines(lines("a", 0, 2))
     remove_file("db/pages")
-    for command in ["add db", "read db a", "list db", "stats db", "check db"] {
+    for command in ["add db", "merge db", "read db a", "list db", "stats db", "check db"] {
       expect run_command(command) == failure(4, "the file of pages is missing")
     }
   })
@@ -257,10 +245,6 @@ test "a line is whole however it's split between reads" with scenarios {
     add_lines(" ".repeat(200_000) + lines("a", 2, 4))
     expect succeed("read db a").stdout == history("a", 4)
   })
-}
-
-fn store_files(folder: Str) -> (List<u8>, List<u8>) {
-  (contents_of("{folder}/catalog"), contents_of("{folder}/pages"))
 }
 
 test "wherever the input is cut, add stores all of its whole lines or refuses the last" (

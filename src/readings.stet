@@ -49,3 +49,15 @@ pub fn decode(cell: [u8]) -> Reading? {
     value: F64.from_bits(cell.load_le64(8)),
   }
 }
+
+// Returns none unless the cells hold readings whose times rise.
+pub fn decode_series(cells: [u8]) -> List<Reading>? {
+  var decoded = List<Reading>()
+  for cell in cells.chunks(cell_bytes) {
+    reading = try decode(cell)
+    if decoded.last() is some(last) and reading.time <= last.time { return none }
+    decoded.push(reading)
+  }
+
+  decoded
+}

@@ -2,15 +2,16 @@
 import time
 import ./catalog { Catalog, Plan, Series }
 import ./layout { Run, page_cells, slot_cells }
+import ./merging { Merge }
 import ./pages { Fetched }
 import ./readings { cell_bytes }
 
 fn count_of(count: Int, noun: Str) -> Text { count.with_noun(noun, "{noun}s") }
 
-pub fn batch_summary(plan: Plan) -> Text {
-  var added = 0, extended = 0, started = 0, moved = 0
+// The plan starts a rewritten series like a new one, but to the user that's a move.
+fn describe_placements(plan: Plan, rewritten: Int) -> Text {
+  var extended = 0, started = -rewritten, moved = rewritten
   for step in plan.steps {
-    added += step.cells.size / cell_bytes
     match step.placement {
       :fits => {}
       :extend(_) => extended += 1
@@ -19,7 +20,7 @@ pub fn batch_summary(plan: Plan) -> Text {
     }
   }
 
-  var summary = "added {count_of(added, "reading")} to {plan.steps.size.with_commas()} series"
+  var summary = ""
   for (verb, count, noun) in [
     ("extended", extended, "run"),
     ("started", started, "run"),
@@ -30,6 +31,19 @@ pub fn batch_summary(plan: Plan) -> Text {
   }
 
   summary
+}
+
+pub fn batch_summary(plan: Plan) -> Text {
+  added = plan.steps.sum(step => step.cells.size / cell_bytes)
+  "added {count_of(added, "reading")} to {plan.steps.size.with_commas()} series"
+    + describe_placements(plan, rewritten: 0)
+}
+
+pub fn merge_summary(merged: Merge, plan: Plan) -> Text {
+  Merge { revision, tally } = merged
+  rewritten = revision.dropped.count(name => revision.batch.by_series.has(name))
+  "added {tally.added}, replaced {tally.replaced}, withdrew {tally.withdrawn}, "
+    + "skipped {tally.skipped}{describe_placements(plan, rewritten)}"
 }
 
 pub fn read_summary(fetched: Fetched) -> Text {

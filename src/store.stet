@@ -8,9 +8,11 @@ import io
 import ./audit
 import ./batch { Batch }
 import ./catalog { Catalog, Plan, Settings }
+import ./edits { Edits }
+import ./merging { Merge }
 import ./pages { Fetched }
 import ./read_back { has_added, is_intact, stored }
-import ./readings { cell_bytes }
+import ./readings { Reading, cell_bytes }
 
 const magic = "histories 1\n"
 
@@ -178,6 +180,17 @@ pub fn add(folder: Path, batch: Batch) -> Plan {
   plan
 }
 
+pub fn merge(folder: Path, edits: Edits) -> (Merge, Plan) {
+  snapshot = open(folder, shared: false)
+  io.sync(folder)
+
+  merged = merging.resolve(edits, snapshot)
+  var next = copy snapshot.catalog
+  plan = next.revise(merged.revision)
+  commit(folder, snapshot.catalog, next, plan, proof_only(merged.revision.batch))
+  (merged, plan)
+}
+
 fn commit(folder: Path, saved: Catalog, next: Catalog, plan: Plan, batch: ProofOnly<Batch>) {
   proved require audit.is_well_formed(saved) and plan.adds(batch, saved, next)
 
@@ -283,19 +296,19 @@ fn commit(folder: Path, saved: Catalog, next: Catalog, plan: Plan, batch: ProofO
   save_catalog(folder, next) catch e { fail StoreError.unconfirmed(e) }
 }
 
-// A store that's open for reading. No batch is added until this is dropped.
+// A store that's open for reading. No other command stores a batch until this is dropped.
 pub type Snapshot { pub readonly catalog: Catalog, file: io.File, lock: io.Lock }
   claim audit.is_well_formed(@catalog)
 
-pub fn open(folder: Path) -> Snapshot {
-  claim before load_catalog(from) { from == folder and lock(folder) returned _ }
+pub fn open(folder: Path, shared: Bool = true) -> Snapshot {
+  claim before load_catalog(from) { from == folder and lock(folder, shared: shared) returned _ }
   claim if succeeds {
     result.file.name == pages_path(folder).display()
       and last load_catalog returned saved
       and identical(saved, result.catalog)
   }
 
-  held = lock(folder, shared: true)
+  held = lock(folder, shared)
   catalog = load_catalog(folder)
   file = io.open(pages_path(folder)) catch io.Error { reason: :missing, .. } {
     fail StoreError.missing_pages
@@ -336,6 +349,10 @@ pub fn Snapshot.read(self, name: Str) -> Fetched {
 
   if crc.crc32(0, fetched.cells) != series.checksum { fail StoreError.damaged_series(name) }
   fetched
+}
+
+pub fn Snapshot.readings(self, name: Str) -> List<Reading> {
+  readings.decode_series(@read(name).cells) else fail StoreError.damaged_series(name)
 }
 
 // What's wrong with a store. One that's intact has the defaults.

@@ -53,3 +53,12 @@ pub fn flip_bit(path: Str, at: Int) {
 pub fn store_files(folder: Str) -> (List<u8>, List<u8>) {
   (contents_of("{folder}/catalog"), contents_of("{folder}/pages"))
 }
+
+pub const disk_error = "\"db/pages\": the system reported an error"
+
+// Runs a command while the disk fails these calls, as in `Disk.read_at, 1` for its first read.
+pub fn run_failing(arguments: Str, calls: [Text]) -> CommandResult {
+  if calls.is_empty() { return run_command(arguments) }
+  faults = calls.map(call => "error({call}, failed(other))").join(", ")
+  simulate(replay: faults, () => run_command(arguments))
+}

@@ -1,7 +1,8 @@
 // These tests run the real main on a simulated machine.
 import server/scenarios { CommandResult, remove_file, run_command, write_file }
 import ./helpers {
-  add_lines, contents_of, failure, flip_bit, history, lines, store_files, succeed, with_store,
+  add_lines, contents_of, disk_error, failure, flip_bit, history, lines, run_failing, store_files,
+  succeed, with_store,
 }
 
 test "readings from a file and from standard input read back in order" with scenarios {
@@ -315,15 +316,6 @@ test "a series that was stored under an invisible name still reads, but takes no
     flip_bit("db/pages", 0)
     expect run_command("check db").stdout == "{name}\n"
   })
-}
-
-const disk_error = "\"db/pages\": the system reported an error"
-
-// Runs a command while the disk fails these calls, as in `Disk.read_at, 1` for its first read.
-fn run_failing(arguments: Str, calls: [Text]) -> CommandResult {
-  if calls.is_empty() { return run_command(arguments) }
-  faults = calls.map(call => "error({call}, failed(other))").join(", ")
-  simulate(replay: faults, () => run_command(arguments))
 }
 
 test "check goes on past a series that the disk won't read" with scenarios {

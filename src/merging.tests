@@ -1,6 +1,9 @@
 // These tests run `merge` through the real main, on a simulated machine.
 import server/scenarios { CommandResult, run_command, write_file }
-import ./helpers { failure, succeed, with_store }
+import ./helpers {
+  add_lines, contents_of, disk_error, failure, flip_bit, history, lines, run_failing, store_files,
+  succeed, with_store,
+}
 
 fn conflict(line_number: Int, reading: Str, stored: Str, given: Str) -> CommandResult {
   failure(
@@ -78,5 +81,87 @@ test "late, repeated and corrected readings are merged" with scenarios {
       2026-01-02T06:00:00Z 12
 
       """
+  })
+}
+
+test "a bad line is reported first, then damage, and then the first conflict" with scenarios {
+  conflicts = lines("a", 2, 3)
+    + "b 2020-01-01T08:00:00Z 1\na 2020-01-01T00:00:00Z 2\nb 2020-01-01T00:00:00Z 3\n"
+  damaged = lines("c", 1, 2)
+  (more, expected) = each(
+    ("", conflict(2, "b at 2020-01-01T08:00:00Z", "98000001", "1")),
+    (damaged, failure(4, "the series c is damaged")),
+    (damaged + "a 2020-01-01T00:00:00Z 4\na soon 1\n", disagreement(6)),
+    (damaged + "d 2020-01-01T00:00:00Z -\n", failure(1, "line 6: expected a number as the value")),
+    ("d 9999-01-01T00:00:00Z 1\n", failure(1, "line 5: the time is more than a day in the future")),
+  )
+  with_store("", () => {
+    add_lines(lines("a", 0, 2) + lines("b", 0, 2) + lines("c", 0, 2))
+    flip_bit("db/pages", 1024)
+    before = store_files("db")
+    expect run_command("merge db", input: conflicts + more) == expected
+    expect store_files("db") == before
+  })
+}
+
+test "a negative value that's cut off after its sign withdraws nothing" with scenarios {
+  with_store("", () => {
+    add_lines(lines("a", 0, 1))
+    expect run_command("merge db --replace", input: "a 2020-01-01T00:00:00Z -")
+      == failure(1, "line 1: it has no newline, so the input may have been cut off")
+    expect succeed("read db a").stdout == history("a", 1)
+  })
+}
+
+test "a damaged series takes only later readings, and stays damaged" with scenarios {
+  with_store("", () => {
+    add_lines(lines("a", 1, 3) + lines("b", 1, 3))
+    flip_bit("db/pages", each(0, 15, 31))
+    for line in [lines("a", 0, 1), lines("a", 2, 4), "a 2020-01-01T09:00:00Z -\n"] {
+      expect run_command("merge db --replace", input: line) == failure(4, "the series a is damaged")
+    }
+
+    later = lines("a", 4, each(5, 100)) + lines("a", 3, 4) + "a 2020-01-01T17:00:00Z -\n"
+    _ = succeed("merge db --replace", later + lines("b", 0, 1))
+    expect run_command("check db").stdout == "a\n"
+    expect succeed("read db b").stdout == history("b", 3)
+  })
+}
+
+test "a series that was cut off with the file is named as damaged" with scenarios {
+  with_store("", () => {
+    add_lines(lines("a", 1, 3))
+    write_file("db/pages", contents_of("db/pages")[..20])
+    expect run_command("merge db", input: lines("a", 0, 1)) == failure(4, "the series a is damaged")
+  })
+}
+
+test "a read that the disk refuses stops a merge, but isn't damage" with scenarios {
+  with_store("", () => {
+    add_lines(lines("a", 0, 2))
+    write_file("in", lines("a", 1, 3))
+    expect run_failing("merge db in", ["Disk.read_at, 1"]) == failure(3, disk_error)
+    expect succeed("read db a").stdout == history("a", 2)
+  })
+}
+
+test "withdrawing a mistyped year makes the herd active again, but not a cow that was sold"
+    with scenarios {
+  with_store("", () => {
+    add_lines(lines("sold", 0, 3) + lines("a", 300, 303) + lines("b", 300, 303))
+    add_lines("b 2021-04-11T00:00:00Z 7\n")
+    expect succeed("stats db").stdout.contains("\nidle-series 2\n")
+    _ = succeed(
+      "merge db --replace",
+      "b 2021-04-11T00:00:00Z -\nb 2020-04-11T00:00:00Z 7\nsold 2020-01-01T00:00:00Z 1\n",
+    )
+    expect succeed("list db").stdout == """
+      a active readings=3 last=2020-04-10T16:00:00Z pages=0:1 reserved=0
+      b active readings=4 last=2020-04-11T00:00:00Z pages=0:3 reserved=0
+      sold idle readings=3 last=2020-01-01T16:00:00Z pages=0:4 reserved=0
+
+      """
+    add_lines(lines("a", 303, 394))
+    expect succeed("list db").stdout.contains("b idle")
   })
 }

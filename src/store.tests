@@ -54,6 +54,38 @@ test "whatever fails, a batch that takes an idle reservation is stored whole or 
   })
 }
 
+// Gives a and b their first 100 readings and c its first, but with mistakes. Returns the mends.
+fn add_with_mistakes() -> Text {
+  add_lines(
+    lines("a", 0, 50) + lines("a", 51, 100) + "b 2020-01-01T00:00:00Z 0\n" + lines("b", 1, 100)
+  )
+  add_lines(lines("d", 0, 1))
+  lines("a", 50, 51) + lines("b", 0, 1) + lines("c", 0, 1) + "d 2020-01-01T00:00:00Z -\n"
+}
+
+test "whatever fails, a merge is stored whole or not at all" with scenarios {
+  scenarios.run(main.main, autostart: false, () => {
+    _ = succeed("init db")
+    check_all_or_nothing(
+      "merge db --replace",
+      input: add_with_mistakes(),
+      reads: reads + ["list db"],
+    )
+  })
+}
+
+test "whatever fails, a merge that moves an idle series into its own reservation is whole or absent"
+    with scenarios {
+  scenarios.run(main.main, autostart: false, () => {
+    _ = succeed("init db")
+    add_lines(lines("a", 0, 200))
+    add_lines(lines("b", 200, 201))
+    add_lines(lines("b", 500, 501))
+    check_all_or_nothing("merge db --replace", input: "a 2020-01-01T00:00:00Z -\n", reads: reads)
+    expect succeed("list db").stdout.contains(" pages=1 reserved=0\nb ")
+  })
+}
+
 test "whatever fails, init makes a store or can be run again" with scenarios {
   scenarios.run(main.main, autostart: false, () => {
     simulate(() => { _ = run_command("init db") })
@@ -89,10 +121,24 @@ test "a move that was cut short isn't harmed by the batch that takes its old pag
   })
 }
 
+fn edits_of(input: Str) -> Edits {
+  var edits = Edits.new(may_replace: false)
+  for i, line in input.lines() { edits.add_line("{line}\n", i + 1, Clock.now()) }
+  edits
+}
+
 fn batch_of(input: Str) -> Batch {
   var batch = Batch.new()
   for line in input.lines() { batch.add_line("{line}\n", Clock.now()) }
   batch
+}
+
+test "a merge reads only the series that it reaches back into"
+    with Fs, Disk, FileInfo, FileControl = FakeDisk.new() {
+  create("db", Settings {})
+  _ = add("db", batch_of(input_for((0, 0, 0), (2, 2, 2))))
+  _ = merge("db", edits_of(lines("b", 1, 3) + lines("c", 2, 3)))
+  expect Disk.read_at.calls.size == 1
 }
 
 // Adds a batch as if it had been killed between its rename and the sync that follows.
@@ -111,7 +157,12 @@ test "a move whose rename wasn't synced isn't undone once its old page has been 
   add_without_last_sync(lines("a", 100, 300))
 
   Disk.power_loss_after = each(0..12)
-  _ = add("db", batch_of(lines("c", 0, 100))) catch _ {}
+  if each(false, true) {
+    _ = merge("db", edits_of(lines("c", 0, 100))) catch _ {}
+  } else {
+    _ = add("db", batch_of(lines("c", 0, 100))) catch _ {}
+  }
+
   Disk.restart(each(0..9))
   expect open("db").find_damage() == Findings {}
 }
@@ -119,6 +170,7 @@ test "a move whose rename wasn't synced isn't undone once its old page has been 
 table Concurrent | arguments: Str | input: Text {
   move_a         | "add db"       | lines("a", 100, 300)
   start_c        | "add db"       | lines("c", 0, 100)
+  rewrite_b      | "merge db"     | lines("b", -1, 0)
   read_a         | "read db a"    | ""
 }
 
@@ -149,6 +201,21 @@ test "three robots that add at once lose nothing" with scenarios {
     })
 
     for name in names { expect succeed("read db {name}").stdout == history(name, 60) }
+  })
+}
+
+test "three robots that merge into one history at once lose nothing" with scenarios {
+  scenarios.run(main.main, autostart: false, () => {
+    _ = succeed("init db")
+    simulate(only: [], () => {
+      _ = tasks.map_index(3, robot => {
+        for from in [30 + 10 * robot, 10 * robot] {
+          _ = succeed("merge db", lines("a", from, from + 10))
+        }
+      })
+    })
+
+    expect succeed("read db a").stdout == history("a", 60)
   })
 }
 

@@ -1,4 +1,5 @@
 // Drawn merges through the real main, against a plain model of the rules.
+import random
 import time
 import server/scenarios { run_command }
 import ./helpers { store_files, succeed, with_store }
@@ -102,9 +103,19 @@ table Says  | value: Int? {
 }
 
 data Export { cow: Cow, stretch: Stretch, says: Says, is_reversed: Bool }
-data Delivery { exports: Exports, may_replace: Bool }
-type Exports = List<Export> where it.size <= 4
-type Deliveries = List<Delivery> where it.size <= 10
+data Delivery { exports: List<Export>, may_replace: Bool }
+
+// Generated lists are mostly too short to turn the clock back and then move it on.
+fn Delivery.draw(edit rng: random.Rng) -> Delivery {
+  exports = List.filled_by(1 + rng.below(3), _ => Export {
+    cow: Cow.all[rng.below(Cow.all.size)],
+    stretch: Stretch.all[rng.below(Stretch.all.size)],
+    says: Says.all[rng.below(Says.all.size)],
+    is_reversed: rng.below(2) == 0,
+  })
+
+  Delivery { exports, may_replace: rng.below(4) > 0 }
+}
 
 fn Delivery.lines(self) -> List<Line> {
   @exports.flat_map(export => {
@@ -120,13 +131,13 @@ fn Delivery.lines(self) -> List<Line> {
   })
 }
 
-test "merges do what the model does, and skipped lines and repeats do nothing" (
-  deliveries: Deliveries,
-) with scenarios {
+test "merges do what the model does, and skipped lines and repeats do nothing" (seed: u64)
+    with scenarios {
   with_store("--max-runs 2", () => {
     _ = succeed("init twin --max-runs 2")
-    var model = Model {}
-    for delivery in deliveries {
+    var model = Model {}, rng = random.new(seed)
+    for _ in 0..30 {
+      delivery = Delivery.draw(edit rng)
       option = if delivery.may_replace { "--replace" } else { "" }
       lines = delivery.lines()
       size_before = store_files("db").1.size

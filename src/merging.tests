@@ -165,3 +165,13 @@ test "withdrawing a mistyped year makes the herd active again, but not a cow tha
     expect succeed("list db").stdout.contains("b idle")
   })
 }
+
+test "a skipped line doesn't even decide which series is placed first" with scenarios {
+  with_store("", () => {
+    _ = succeed(
+      "merge db --replace",
+      "b 2019-01-01T00:00:00Z -\n" + lines("a", 0, 1) + lines("b", 0, 1),
+    )
+    expect succeed("list db").stdout.contains("pages=0:0 reserved=0\nb ")
+  })
+}

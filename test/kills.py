@@ -11,7 +11,7 @@ PROGRAM = os.environ["PROGRAM"]
 NAMES = [f"cow-{number}" for number in range(20)]
 BEFORE, AFTER = 20_000, 20_300
 start = datetime.datetime(2015, 1, 1)
-times = [(start + datetime.timedelta(hours=hour)).isoformat() for hour in range(AFTER)]
+times = {hour: (start + datetime.timedelta(hours=hour)).isoformat() for hour in range(-300, AFTER)}
 
 
 def readings(name, first, end):
@@ -28,11 +28,11 @@ def run(*args):
     return subprocess.run([PROGRAM, *args], capture_output=True, text=True, check=True)
 
 
-def expect_histories(count):
+def expect_histories(first, end):
     run("check", "db")
-    assert run("list", "db").stdout.count(f" readings={count} ") == len(NAMES)
+    assert run("list", "db").stdout.count(f" readings={end - first} ") == len(NAMES)
     name = rng.choice(NAMES)
-    assert run("read", "db", name).stdout == "".join(readings(name, 0, count))
+    assert run("read", "db", name).stdout == "".join(readings(name, first, end))
 
 
 def restore():
@@ -40,27 +40,33 @@ def restore():
     shutil.copytree("base", "db")
 
 
+def kill_repeatedly(command, batch, first, end):
+    restore()
+    began = time.monotonic()
+    assert "made 20 moves" in run(command, "db", batch).stderr
+    duration = time.monotonic() - began
+
+    cut_short = 0
+    for _ in range(40):
+        restore()
+        adding = subprocess.Popen([PROGRAM, command, "db", batch], stderr=subprocess.DEVNULL)
+        time.sleep(rng.uniform(0, duration))
+        adding.kill()
+        if adding.wait() != 0 and f"readings={BEFORE} " in run("list", "db").stdout:
+            cut_short += os.path.getsize("db/pages") > os.path.getsize("base/pages")
+            expect_histories(0, BEFORE)
+            run(command, "db", batch)
+        expect_histories(first, end)
+
+    print(f"{command}: {cut_short} of 40 kills came after the writing had begun, and before the switch")
+
+
 rng = random.Random(1)
 write_batch("first", 0, BEFORE)
 write_batch("second", BEFORE, AFTER)
+write_batch("late", -300, 0)
 run("init", "base", "--max-runs=1", "--reserve-days=1")
 run("add", "base", "first")
 
-restore()
-began = time.monotonic()
-assert "made 20 moves" in run("add", "db", "second").stderr
-duration = time.monotonic() - began
-
-cut_short = 0
-for _ in range(40):
-    restore()
-    adding = subprocess.Popen([PROGRAM, "add", "db", "second"], stderr=subprocess.DEVNULL)
-    time.sleep(rng.uniform(0, duration))
-    adding.kill()
-    if adding.wait() != 0 and f"readings={BEFORE} " in run("list", "db").stdout:
-        cut_short += os.path.getsize("db/pages") > os.path.getsize("base/pages")
-        expect_histories(BEFORE)
-        run("add", "db", "second")
-    expect_histories(AFTER)
-
-print(f"{cut_short} of 40 kills came after the writing had begun, and before the switch")
+kill_repeatedly("add", "second", 0, AFTER)
+kill_repeatedly("merge", "late", -300, BEFORE)

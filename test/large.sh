@@ -22,3 +22,13 @@ echo '2,500,000 readings, 0 jumps' | diff - err
 [ "$("$PROGRAM" read db s199999)" = '2020-01-01T00:00:00Z 199999' ]
 "$PROGRAM" stats db | grep -qx 'shared-pages 25000'
 "$PROGRAM" check db
+
+# The long series is sent again backward with a correction, and every small one gets a late reading.
+seconds 0 2500000 | sed '1s/0$/7/' | tac | "$PROGRAM" merge --replace db 2> err
+echo 'added 0, replaced 1, withdrew 0, skipped 2499999, made 1 move' | diff - err
+sed -i '1s/0$/7/' expected
+"$PROGRAM" read db long | cmp - expected
+awk 'BEGIN { for (i = 0; i < 200000; i++) print "s" i, "2019-01-01T00:00:00Z", i }' > late
+"$PROGRAM" merge db late 2> err
+echo 'added 200000, replaced 0, withdrew 0, skipped 0, made 200,000 moves' | diff - err
+"$PROGRAM" check db

@@ -1,6 +1,6 @@
 // The readings that one command adds, parsed from lines of `SERIES TIME VALUE`.
 import time
-import ./readings { Reading, encoded }
+import ./readings { Reading, encoded, rise }
 
 // This allows for a robot whose clock is set to the wrong time zone.
 const max_time_ahead = 24h
@@ -68,10 +68,18 @@ pub fn Batch.add(edit self, name: Str, reading: Reading) {
 
 // Gives a series all of its readings at once.
 pub fn Batch.put(edit self, name: Str, take readings: List<Reading>) {
+  proved require not readings.is_empty() and rise(readings)
+  claim identical(@readings_of(name), old readings)
+  claim every other: Text {
+    other == name or identical(@readings_of(other), (old self).readings_of(other))
+  }
+
   @by_series[name] = Arrivals { readings }
 }
 
 pub fn Batch.sort_by_rank(edit self, ranks: Map<Text, Int>) {
+  claim every name: Text { identical(@readings_of(name), (old self).readings_of(name)) }
+
   var entries = replace(edit @by_series, Map()).into_list()
   entries.sort_by_int(entry => ranks[entry.0])
   @by_series = Map.of_pairs(entries)

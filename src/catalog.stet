@@ -8,7 +8,7 @@ import ./growth
 import ./layout { Cells, Layout, Placement, Run, Span, Transfer, cells_of, page_cells }
 import ./pace { Pace }
 import ./placing { Request }
-import ./readings { cell_bytes, encoded }
+import ./readings { Reading, cell_bytes, encoded }
 import ./space { Space }
 
 pub type Positive = Int where it >= 1, "has to be at least 1"
@@ -146,6 +146,27 @@ pub data Revision {
   only_corrected: Set<Text> = Set(),  // These gain no reading, and so don't become active.
 }
 
+pub spec fn Revision.readings_after(self, name: Str, was: [Reading]) -> [Reading] {
+  if @dropped.has(name) { @batch.readings_of(name) } else { was + @batch.readings_of(name) }
+}
+
+pub spec fn Revision.omits(self, name: Str) -> Bool {
+  not @dropped.has(name) and @batch.readings_of(name).is_empty()
+}
+
+pub spec fn Revision.treats_alike(self, name: Str, other: Revision) -> Bool {
+  @dropped.has(name) == other.dropped.has(name)
+    and identical(@batch.readings_of(name), other.batch.readings_of(name))
+}
+
+// Would it append a reading that isn't after the series' last?
+pub spec fn Revision.is_late(self, name: Str, catalog: Catalog) -> Bool {
+  not @dropped.has(name)
+    and catalog.last_time(name) is some(last)
+    and @batch.readings_of(name).first() is some(first)
+    and first.time <= last
+}
+
 // A batch has a reading that isn't after `last`, the latest that's stored in its series.
 pub data Late { name: Text, last: Moment }
 
@@ -165,9 +186,10 @@ pub spec fn Catalog.would_move(self, name: Str) -> Bool {
   @series.get(name) is some(one) and one.layout.would_move(@settings.max_runs)
 }
 
-// The series has the same runs as in `was`, or shorter ones.
+// The series has the same runs as in `was`, or shorter ones, or none since it was dropped.
 spec fn Catalog.has_not_grown(self, name: Str, was: Catalog) -> Bool {
-  @would_move(name) == was.would_move(name)
+  (@would_move(name) == was.would_move(name)
+      or was.would_move(name) and @history(name).cells.is_empty())
     and every cell: Int { was.has_page_of(name, cell) or not @has_page_of(name, cell) }
 }
 
@@ -267,26 +289,105 @@ pub fn Catalog.add(edit self, batch: Batch) -> Plan {
   @append_all(batch, Space.around(@runs(), @end), [], proof_only(saved))
 }
 
-pub fn Catalog.revise(edit self, revision: Revision) -> Plan {
-  saved = copy self
-  @series.retain((name, _) => not revision.dropped.has(name))
-  @observe(revision.batch)
-  for name, edit one in @series {
-    if revision.only_corrected.has(name) { one.active_at = saved.series[name].active_at }
+pub fn Catalog.without(self, dropped: Set<Text>) -> Catalog {
+  claim result.settings == @settings and result.end == @end and result.clock == @clock
+  claim every name: Text {
+    if dropped.has(name) {
+      not result.series.has(name)
+    } else {
+      result.series.get(name) == @series.get(name)
+    }
   }
 
-  @reset_clock()
+  Catalog { ..self, series: @series.filter((name, _) => not dropped.has(name)) }
+}
+
+// The clock is the time of the newest reading, or as after `init` if there's none.
+spec fn Catalog.has_true_clock(self) -> Bool {
+  (every name: Text {
+    if @last_time(name) is some(last) { last <= @clock }
+  })
+    and if every name: Text { @last_time(name) is none } {
+      @clock == before_any_reading
+    } else {
+      any name: Text { @last_time(name) == @clock }
+    }
+}
+
+pub fn Catalog.revise(edit self, revision: Revision) -> Plan {
+  proved require every name: Text { not revision.is_late(name, self) }
+
+  // It adds the batch to the series that aren't dropped, and keeps `add`'s rules about room.
+  claim result.adds(revision.batch, (old self).without(revision.dropped), self)
+  claim @settings == old @settings and @end >= old @end
+  claim never uses Space.grow except [Request.place_in_longer_file]
+  claim if @end > old @end { idle_reserve_nothing(@series, @clock, @settings) }
+  claim if @end > old @end {
+    any name, _ in revision.batch.by_series {
+      growth.grew_for(name, @end, revision.batch, old self, self)
+    }
+  }
+
+  // Only an added reading makes a series active, and none is active after the newest reading.
+  claim @has_true_clock()
+  claim every name, one in @series {
+    if revision.batch.by_series.get(name) is some(arrivals)
+        and not revision.only_corrected.has(name) {
+      one.active_at == min(max(arrivals.last_time(), old @clock), @clock)
+    } else {
+      (old self).active_at(name) is some(before) and one.active_at == min(before, @clock)
+    }
+  }
+
+  claim every name: Text {
+    @last_time(name)
+      == if revision.batch.by_series.get(name) is some(arrivals) {
+        some(arrivals.last_time())
+      } else {
+        (old self).without(revision.dropped).last_time(name)
+      }
+  }
+
+  saved = copy self
+  self = saved.without(revision.dropped)
+  @observe(revision.batch)
+  @settle_clock(revision.only_corrected, saved)
 
   // The saved catalog points to the dropped series' room until the switch, so that isn't free.
   space = Space.around(saved.runs(), @end)
+  prove every cell in 0..@end {
+    space.is_free(cell) or any name, _ in saved.series { saved.has_page_of(name, cell) }
+  }
+
+  prove every name: Text {
+    revision.batch.by_series.has(name)
+      or not @series.has(name)
+      or every cell: Int { @has_page_of(name, cell) == saved.has_page_of(name, cell) }
+  }
+
   abandoned = @abandoned_reservations(revision.dropped, saved)
   @append_all(revision.batch, space, abandoned, proof_only(saved))
 }
 
-// Sets the clock to the newest reading that's left, and lets no series be active after that.
-fn Catalog.reset_clock(edit self) {
+// Sets the clock to the newest reading that's left, and lets no series be active after that. Those
+// that were only corrected get back the time at which they were last active.
+fn Catalog.settle_clock(edit self, only_corrected: Set<Text>, saved: Catalog) {
+  claim @has_true_clock() and @settings == old @settings and @end == old @end
+  claim every name: Text { @series.has(name) == (old @series).has(name) }
+  claim every name, was in old @series {
+    @series.get(name) is some(now)
+      and now == Series { ..was, active_at: now.active_at }
+      and (if only_corrected.has(name) { saved.active_at(name) } else { some(was.active_at) })
+        is some(active_at)
+      and now.active_at == min(active_at, @clock)
+  }
+
   newest = @series.map((_, one) => one.pace.last_time()).max() else before_any_reading
-  for _, edit one in @series { one.active_at = min(one.active_at, newest) }
+  for name, edit one in @series {
+    if only_corrected.has(name) { one.active_at = saved.series[name].active_at }
+    one.active_at = min(one.active_at, newest)
+  }
+
   @clock = newest
 }
 
@@ -303,7 +404,7 @@ fn Catalog.abandoned_reservations(self, dropped: Set<Text>, saved: Catalog) -> L
   spans
 }
 
-// Places a batch that has been observed.
+// Places a batch that has been observed. Its claims are the part that `add` and `revise` share.
 fn Catalog.append_all(
   edit self,
   batch: Batch,
@@ -311,12 +412,31 @@ fn Catalog.append_all(
   abandoned: [Span],
   saved: ProofOnly<Catalog>,
 ) -> Plan {
+  proved require @end == saved.end and space.end == @end
+  proved require growth.offers_every_spare_cell(space, batch, saved, self)
+  proved require every name, _ in batch.by_series {
+    @series.has(name) and @has_not_grown(name, saved)
+  }
+
+  claim result.adds(batch, old self, self)
+  claim @settings == old @settings and @end >= old @end and @clock == old @clock
+  claim every name: Text {
+    @last_time(name) == (old self).last_time(name)
+      and @active_at(name) == (old self).active_at(name)
+      and (batch.by_series.has(name) or @leaves_alone(name, old self))
+  }
+
+  claim if @end > old @end { idle_reserve_nothing(@series, @clock, @settings) }
+  claim if @end > old @end {
+    any name, _ in batch.by_series { growth.grew_for(name, @end, batch, saved, self) }
+  }
+
   spec observed = self
   spec var grown_for: Text = ""
   var steps = List<Step>(), reclaimed: Int? = none
   order = @placing_order(batch)
   for name in order {
-    invariant @settings == saved.settings and @end == saved.end and space.end >= @end
+    invariant @settings == observed.settings and @end == saved.end and space.end >= @end
     invariant steps.size + _rest.size() == batch.by_series.size
     invariant every step in steps { step.is_balanced() }
     invariant every other, done in batch.by_series {
@@ -523,7 +643,8 @@ fn Catalog.place(
   // Each try makes a new request, since this series may be among those that are reclaimed.
   if @request(name, count).place(edit space) is some(placement) { return placement }
   if reclaimed is none {
-    reclaimed = reclaim(edit @series, @clock, @settings, abandoned, edit space)
+    reclaimed =
+      space.give_back_all(abandoned) + reclaim(edit @series, @clock, @settings, edit space)
     prove every other: Text { @has_not_grown(other, old self) }
     prove every other: Text {
       every cell: Int {
@@ -620,7 +741,6 @@ fn reclaim(
   edit series: Map<Text, Series>,
   clock: Moment,
   settings: Settings,
-  abandoned: [Span],
   edit space: Space,
 ) -> Int {
   claim idle_reserve_nothing(series, clock, settings)
@@ -652,8 +772,7 @@ fn reclaim(
       }
   }
 
-  for span in abandoned { space.give_back(span) }
-  var freed = abandoned.sum(span => span.size)
+  var freed = 0
   for _, edit one in series {
     if one.is_idle(clock, settings) and one.layout.trim() is some(span) {
       space.give_back(span)

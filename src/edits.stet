@@ -1,20 +1,38 @@
 // What the lines of a merge ask for. They may come in any order of time, and may repeat each other.
 import ./batch { LineError, parse_line }
+import ./readings { Reading, rise }
 
 // The value that a series should have at some time, or none if it should have no reading then.
 pub data Edit { value: F64?, line_number: Int }
+
+// `now` is in order, and has exactly the readings that the edits give and those of `was` that they
+// don't mention.
+pub spec fn is_merged(was: [Reading], edits: Map<Moment, Edit>, now: [Reading]) -> Bool {
+  rise(now) and every reading: Reading {
+    now.has(reading)
+      == if edits.get(reading.time) is some(asked) {
+        asked.value == reading.value
+      } else {
+        was.has(reading)
+      }
+  }
+}
 
 pub type Edits {
   pub readonly may_replace: Bool,
   pub readonly by_series: Map<Text, Map<Moment, Edit>> = Map(),
   pub readonly line_count: Int = 0,  // This counts repeated lines, but not blank ones.
 }
+  claim @may_replace or every _, by_time in @by_series {
+    every _, asked in by_time { asked.value is not none }
+  }
 
 pub fn Edits.new(may_replace: Bool) -> Edits { Edits { may_replace } }
 
 pub fn Edits.add_line(edit self, line: [u8], line_number: Int, now: Moment) {
   // Only its newline shows that a line is whole. A `-` may be all that's left of a negative value.
   claim line.last() == '\n' or identical(self, old self)
+  claim @may_replace == old @may_replace
 
   parsed = parse_line(line, now) else return
   value = if @may_replace and parsed.value_text == "-" { none } else { some(parsed.value()) }

@@ -6,12 +6,13 @@ import ./layout { in_pages }
 import ./space { Space }
 
 // A cell is spare if no series has its page now. That includes the pages that were taken back from
-// idle series. It leaves out those that the batch's own series had, since the saved catalog points
-// to them until the switch.
+// idle series. It leaves out those that the batch's own series had, even ones that are gone, since
+// the saved catalog points to them until the switch.
 pub spec fn is_spare(cell: Int, batch: Batch, was: Catalog, now: Catalog) -> Bool {
   every name: Text {
     not now.has_page_of(name, cell)
-      and not (batch.by_series.has(name) and was.has_page_of(name, cell))
+      and not ((batch.by_series.has(name) or not now.series.has(name))
+        and was.has_page_of(name, cell))
   }
 }
 

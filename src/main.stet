@@ -80,6 +80,10 @@ fn add(folder: Path, file: Path?) {
 }
 
 fn merge(folder: Path, file: Path?, may_replace: Bool) {
+  claim if succeeds { store.merge(folder) returned _ }
+  claim before io.print_error(_) { store.merge(folder) returned _ }
+  claim before store.merge(_, edits) { edits.may_replace == may_replace }
+
   var edits = Edits.new(may_replace)
   read_lines(file, (line, number) => edits.add_line(line, number, Clock.now()))
   (merged, plan) = store.merge(folder, edits)
@@ -137,6 +141,9 @@ fn run(command: Command) {
   // The other commands only read.
   claim before store.create(_, settings) { command is :init(_, asked) and settings == asked }
   claim before store.add(_, _) { command is :add(_, _) }
+  claim before store.merge(_, edits) {
+    command is :merge(_, _, options) and edits.may_replace == options.replace
+  }
 
   match command {
     :init(folder, settings) => store.create(folder.path(), settings)

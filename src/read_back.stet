@@ -2,11 +2,12 @@
 // image of the file of pages. `store.add` claims it of the real writes. Nothing here is compiled.
 import crc
 import ./batch { Batch }
-import ./catalog { Catalog, Plan, Step }
+import ./catalog { Catalog, Plan, Revision, Step }
+import ./checksums
 import ./image { byte_at, contents }
 import ./layout { cells_of }
 import ./pages
-import ./readings { cell_bytes, encoded }
+import ./readings { Reading, cell_bytes, encoded, rise }
 
 // What reading the series gives.
 pub spec fn stored(catalog: Catalog, held: [u8], name: Str) -> [u8] {
@@ -17,6 +18,13 @@ pub spec fn is_intact(catalog: Catalog, held: [u8], name: Str) -> Bool {
   crc.crc32_of(0, stored(catalog, held, name)) == catalog.history(name).checksum
 }
 
+// The series reads as these readings, which are in order and end when the catalog says they do.
+pub spec fn reads_as(catalog: Catalog, held: [u8], name: Str, readings: [Reading]) -> Bool {
+  stored(catalog, held, name) == encoded(readings)
+    and rise(readings)
+    and readings.last()?.time == catalog.last_time(name)
+}
+
 // The two images differ only in bytes that aren't part of a reading.
 pub spec fn keeps_readings(saved: Catalog, before: [u8], after: [u8]) -> Bool {
   every at in 0..max(before.size, after.size) {
@@ -24,7 +32,7 @@ pub spec fn keeps_readings(saved: Catalog, before: [u8], after: [u8]) -> Bool {
   }
 }
 
-// Every series has its old readings and then the batch's, and one that was intact still is.
+// Every series has its old readings and then the batch's, and is intact just if it was.
 pub spec fn has_added(
   batch: Batch,
   saved: Catalog,
@@ -34,7 +42,59 @@ pub spec fn has_added(
 ) -> Bool {
   every name: Text {
     stored(next, after, name) == stored(saved, before, name) + encoded(batch.readings_of(name))
-      and (is_intact(next, after, name) or not is_intact(saved, before, name))
+      and is_intact(next, after, name) == is_intact(saved, before, name)
+  }
+}
+
+// Every series reads as the revision says, and one that wasn't dropped is intact just if it was.
+pub spec fn has_revised(
+  revision: Revision,
+  saved: Catalog,
+  before: [u8],
+  next: Catalog,
+  after: [u8],
+) -> Bool {
+  every name: Text {
+    is_intact(next, after, name) == (revision.dropped.has(name) or is_intact(saved, before, name))
+      and every was: List<Reading> {
+        if reads_as(saved, before, name, was) {
+          now = revision.readings_after(name, was)
+          stored(next, after, name) == encoded(now) and next.last_time(name) == now.last()?.time
+        }
+      }
+  }
+}
+
+pub proof fn adding_revises(revision: Revision, saved: Catalog, kept: Catalog, next: Catalog) {
+  require every name: Text {
+    if revision.dropped.has(name) {
+      not kept.series.has(name)
+    } else {
+      kept.series.get(name) == saved.series.get(name)
+    }
+  }
+
+  require every name: Text {
+    next.last_time(name)
+      == (revision.batch.readings_of(name).last()?.time else kept.last_time(name))
+  }
+
+  claim every before: List<u8> {
+    every after: List<u8> {
+      if has_added(revision.batch, kept, before, next, after) {
+        has_revised(revision, saved, before, next, after)
+      }
+    }
+  }
+
+  crc.crc32_of_concatenation(0, [], [])
+  prove every name: Text {
+    every was: List<Reading> {
+      encoded(was + revision.batch.readings_of(name))
+        == encoded(was) + encoded(revision.batch.readings_of(name))
+    }
+  } by {
+    readings.encoded_of_joined(was, revision.batch.readings_of(name))
   }
 }
 
@@ -60,12 +120,17 @@ pub proof fn survives_the_switch(
 
   prove every name: Text {
     stored(next, after, name) == stored(saved, before, name) + encoded(batch.readings_of(name))
-      and (is_intact(next, after, name) or not is_intact(saved, before, name))
+      and is_intact(next, after, name) == is_intact(saved, before, name)
   } by {
     survives_a_kill(saved, before, after, name)
 
     // The checksum is carried on over the new readings, and never worked out again.
     crc.crc32_of_concatenation(0, stored(saved, before, name), encoded(batch.readings_of(name)))
+    checksums.stay_apart(
+      crc.crc32_of(0, stored(saved, before, name)),
+      saved.history(name).checksum,
+      encoded(batch.readings_of(name)),
+    )
     if batch.by_series.get(name) is some(arrivals)
         and plan.steps.find_where(
           step => step.appends(arrivals, saved.history(name), next.history(name))

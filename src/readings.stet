@@ -23,6 +23,20 @@ pub spec fn encoded(readings: [Reading]) -> [u8] {
   encoded(readings[..readings.size - 1]) + last.cell()
 }
 
+pub proof fn encoded_of_joined(first: [Reading], second: [Reading]) {
+  claim encoded(first + second) == encoded(first) + encoded(second)
+
+  if not second.is_empty() { encoded_of_joined(first, second[..second.size - 1]) }
+}
+
+proof fn cell_of_encoded(readings: [Reading], i: Int) {
+  claim if 0 <= i < readings.size {
+    encoded(readings)[i * cell_bytes..][..cell_bytes] == readings[i].cell()
+  }
+
+  if 0 <= i < readings.size - 1 { cell_of_encoded(readings[..readings.size - 1], i) }
+}
+
 pub fn Reading.encode_to(self, edit out: List<u8>) {
   claim out.size == old out.size + cell_bytes
   claim out == old out + @cell()
@@ -50,11 +64,29 @@ pub fn decode(cell: [u8]) -> Reading? {
   }
 }
 
+pub spec fn rise(readings: [Reading]) -> Bool {
+  every i in 0..readings.size {
+    every j in 0..i { readings[j].time < readings[i].time }
+  }
+}
+
 // Returns none unless the cells hold readings whose times rise.
 pub fn decode_series(cells: [u8]) -> List<Reading>? {
+  require cells.size % cell_bytes == 0
+  claim if result is some(decoded) {
+    rise(decoded) and every was: List<Reading> { cells != encoded(was) or identical(decoded, was) }
+  }
+
   var decoded = List<Reading>()
-  for cell in cells.chunks(cell_bytes) {
-    reading = try decode(cell)
+  for i in 0..cells.size / cell_bytes {
+    invariant rise(decoded) and decoded.size == i
+    invariant every was: List<Reading> { cells != encoded(was) or identical(decoded, was[..i]) }
+
+    reading = try decode(cells[i * cell_bytes..][..cell_bytes])
+    prove every was: List<Reading> { cells != encoded(was) or identical(reading, was[i]) } by {
+      cell_of_encoded(was, i)
+    }
+
     if decoded.last() is some(last) and reading.time <= last.time { return none }
     decoded.push(reading)
   }

@@ -14,3 +14,15 @@ test "a cell is microseconds and then the value, both little-endian" {
 
 expect decode([u8(0x7f); 16]) is none
 expect "{Reading { time: Moment.from_seconds(-1), value: 12.5 }}" == "1969-12-31T23:59:59Z 12.5"
+
+test "a series decodes only if its times rise" {
+  first = Reading { time: Moment.epoch(), value: 1.0 }
+  second = Reading { time: first.time + each(-1us, 0us, 1us), value: 2.0 }
+  var cells = List<u8>()
+  for reading in [first, second] { reading.encode_to(edit cells) }
+  if first.time < second.time {
+    expect decode_series(cells) is some(decoded) and decoded == [first, second]
+  } else {
+    expect decode_series(cells) is none
+  }
+}

@@ -215,6 +215,17 @@ pub fn Space.give_back(edit self, span: Span) {
   @gaps.add(span.start, span.size + behind)
 }
 
+// Returns how many cells that freed.
+pub fn Space.give_back_all(edit self, spans: [Span]) -> Int {
+  claim @end == old @end
+  claim every cell: Int {
+    @is_free(cell) == ((old self).is_free(cell) or any span in spans { span.has(cell) })
+  }
+
+  for span in spans { @give_back(span) }
+  spans.sum(span => span.size)
+}
+
 pub fn Space.take_slot(edit self) -> Span? {
   claim @end == old @end and identical(@gaps, old @gaps)
 

@@ -156,7 +156,7 @@ pub fn add(folder: Path, batch: Batch) -> Plan {
   claim never uses files except [lock, load_catalog, io.sync, commit]
 
   // What's committed is what `Catalog.add` made of the saved catalog.
-  claim before commit(_, saved, next, plan, _) {
+  claim before commit(_, saved, next, plan, _, _) {
     (last load_catalog returned loaded and identical(loaded, saved))
       and any Catalog.add(made, _) returned planned { identical(made, next) and planned == plan }
   }
@@ -164,7 +164,7 @@ pub fn add(folder: Path, batch: Batch) -> Plan {
   // The last batch may have been killed just after its rename. That has to be durable before the
   // pages that it freed are reused, or a power cut could bring back a catalog that points to them.
   // Syncing the catalog's file wouldn't do, since it's the name that changed.
-  claim before commit(into, _, _, _, _) { into == folder and io.sync(folder) returned _ }
+  claim before commit(into, _, _, _, _, _) { into == folder and io.sync(folder) returned _ }
 
   // The catalog is read and synced under the lock, so no other batch can rename it in between.
   claim before load_catalog(from) { from == folder and lock(folder, shared: false) returned _ }
@@ -176,31 +176,72 @@ pub fn add(folder: Path, batch: Batch) -> Plan {
 
   var next = copy saved
   plan = next.add(batch)
-  commit(folder, saved, next, plan, proof_only(batch))
+  commit(folder, saved, next, plan, proof_only(batch), proof_only(saved))
   plan
 }
 
 pub fn merge(folder: Path, edits: Edits) -> (Merge, Plan) {
+  // By the catalog that's saved, every series reads back with its old readings and the edits.
+  claim before save_catalog(_, next) {
+    last load_catalog returned saved
+      and last merging.resolve returned merged
+      and every before: List<u8> {
+        every after: List<u8> {
+          if io.holds(pages_path(folder).display(), before)
+              and pages.is_left_by_writes(before, after) {
+            merging.is_faithful(merged.revision, edits, saved, before)
+              and read_back.has_revised(merged.revision, saved, before, next, after)
+          }
+        }
+      }
+  }
+
+  // It's committed as in `add`: under the lock, after a sync, and sparing the saved readings.
+  claim if succeeds { commit returned _ }
+  claim never uses files except [files.read, lock, io.sync, commit]
+  claim before io.sync(_) { open(folder, shared: false) returned _ }
+  claim before commit(into, saved, _, _, _, _) {
+    into == folder
+      and io.sync(folder) returned _
+      and any open(_, _) returned opened { identical(opened.catalog, saved) }
+  }
+
+  claim before commit(_, _, next, plan, _, _) {
+    any Catalog.revise(made, _) returned planned { identical(made, next) and planned == plan }
+  }
+
   snapshot = open(folder, shared: false)
   io.sync(folder)
 
   merged = merging.resolve(edits, snapshot)
   var next = copy snapshot.catalog
   plan = next.revise(merged.revision)
-  commit(folder, snapshot.catalog, next, plan, proof_only(merged.revision.batch))
+  spec kept = snapshot.catalog.without(merged.revision.dropped)
+  proof read_back.adding_revises(merged.revision, snapshot.catalog, kept, next)
+  commit(folder, snapshot.catalog, next, plan, proof_only(merged.revision.batch), proof_only(kept))
   (merged, plan)
 }
 
-fn commit(folder: Path, saved: Catalog, next: Catalog, plan: Plan, batch: ProofOnly<Batch>) {
-  proved require audit.is_well_formed(saved) and plan.adds(batch, saved, next)
+// The plan adds `batch` to `kept`, which is the saved catalog without any series that a merge
+// drops.
+fn commit(
+  folder: Path,
+  saved: Catalog,
+  next: Catalog,
+  plan: Plan,
+  batch: ProofOnly<Batch>,
+  kept: ProofOnly<Catalog>,
+) {
+  proved require audit.is_well_formed(saved) and plan.adds(batch, kept, next)
+  proved require every name, one in kept.series { saved.series.get(name) == one }
 
-  // This is the first claim of `add`, and the only use of `batch`.
+  // This is the first claim of `add`, and the only use of `batch` and `kept`.
   claim before save_catalog(_, _) {
     every before: List<u8> {
       every after: List<u8> {
         if io.holds(pages_path(folder).display(), before)
             and pages.is_left_by_writes(before, after) {
-          has_added(batch, saved, before, next, after)
+          has_added(batch, kept, before, next, after)
         }
       }
     }
@@ -284,12 +325,12 @@ fn commit(folder: Path, saved: Catalog, next: Catalog, plan: Plan, batch: ProofO
   prove every before: List<u8> {
     every after: List<u8> {
       if io.holds(file.name, before) and pages.is_left_by_writes(before, after) {
-        has_added(batch, saved, before, next, after)
+        has_added(batch, kept, before, next, after)
       }
     }
   } by {
     prove read_back.keeps_readings(saved, before, after)
-    read_back.survives_the_switch(plan, batch, saved, next, before, after)
+    read_back.survives_the_switch(plan, batch, kept, next, before, after)
   }
 
   file.sync()
@@ -299,6 +340,8 @@ fn commit(folder: Path, saved: Catalog, next: Catalog, plan: Plan, batch: ProofO
 // A store that's open for reading. No other command stores a batch until this is dropped.
 pub type Snapshot { pub readonly catalog: Catalog, file: io.File, lock: io.Lock }
   claim audit.is_well_formed(@catalog)
+
+pub spec fn Snapshot.holds(self, held: [u8]) -> Bool { io.holds(@file.name, held) }
 
 pub fn open(folder: Path, shared: Bool = true) -> Snapshot {
   claim before load_catalog(from) { from == folder and lock(folder, shared: shared) returned _ }
@@ -351,8 +394,26 @@ pub fn Snapshot.read(self, name: Str) -> Fetched {
   fetched
 }
 
+// A merge relies on the order of the readings, and on the catalog's time for the last of them.
 pub fn Snapshot.readings(self, name: Str) -> List<Reading> {
-  readings.decode_series(@read(name).cells) else fail StoreError.damaged_series(name)
+  claim if succeeds {
+    readings.rise(result) and result.last() is some(last) and last.time == @catalog.last_time(name)
+  }
+
+  claim every held: List<u8> {
+    if succeeds and io.holds(@file.name, held) {
+      is_intact(@catalog, held, name) and every was: List<Reading> {
+        stored(@catalog, held, name) != readings.encoded(was) or identical(result, was)
+      }
+    }
+  }
+
+  decoded = readings.decode_series(@read(name).cells) else fail StoreError.damaged_series(name)
+  if decoded.last()?.time != @catalog.series[name].pace.last_time() {
+    fail StoreError.damaged_series(name)
+  }
+
+  decoded
 }
 
 // What's wrong with a store. One that's intact has the defaults.

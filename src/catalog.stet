@@ -457,11 +457,14 @@ fn Catalog.append_all(
     }
 
     invariant @clock == observed.clock
+
+    // Placing wakes no series, and takes room only from idle ones.
     invariant every other: Text {
       @active_at(other) == observed.active_at(other)
         and (batch.by_series.has(other) or @leaves_alone(other, observed))
     }
 
+    // The allocator overlooks no spare page, so if it finds no gap, there's none.
     invariant growth.offers_every_spare_cell(space, batch, saved, self)
     invariant every other: Text { not _rest.has(other) or @has_not_grown(other, saved) }
     invariant if space.end > @end {

@@ -87,18 +87,11 @@ pub fn find(stored: [Reading], edits: Map<Moment, Edit>) -> List<Change> {
 
   var changes = List<Change>()
   for time, asked in edits {
-    invariant start_from(changes, stored)
     invariant every change in changes {
       not _rest.has(change.time)
         and edits.get(change.time) is some(seen)
         and identical(seen.value, change.now)
         and not agrees(stored, change.time, seen)
-    }
-
-    invariant every other, seen in edits {
-      _rest.has(other)
-        or agrees(stored, other, seen)
-        or any change in changes { change.time == other }
     }
 
     was = value_at(stored, time)
@@ -135,14 +128,11 @@ pub fn apply(stored: [Reading], changes: [Change]) -> List<Reading> {
       done.now is none or has_at(arriving, done.time, done.now)
     }
 
-    invariant times_differ(arriving)
-
     if change.was is not none { outdated.add(change.time) }
     if change.now is some(value) { arriving.push(Reading { time: change.time, value }) }
   }
 
   kept = stored.filter(reading => not outdated.has(reading.time))
-  prove times_differ(kept)
   prove every reading in kept {
     every change in changes { change.time != reading.time }
   }

@@ -87,7 +87,6 @@ pub proof fn adding_revises(revision: Revision, saved: Catalog, kept: Catalog, n
     }
   }
 
-  crc.crc32_of_concatenation(0, [], [])
   prove every name: Text {
     every was: List<Reading> {
       encoded(was + revision.batch.readings_of(name))

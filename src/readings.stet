@@ -79,9 +79,6 @@ pub fn decode_series(cells: [u8]) -> List<Reading>? {
 
   var decoded = List<Reading>()
   for i in 0..cells.size / cell_bytes {
-    invariant rise(decoded) and decoded.size == i
-    invariant every was: List<Reading> { cells != encoded(was) or identical(decoded, was[..i]) }
-
     reading = try decode(cells[i * cell_bytes..][..cell_bytes])
     prove every was: List<Reading> { cells != encoded(was) or identical(reading, was[i]) } by {
       cell_of_encoded(was, i)

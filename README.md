@@ -25,6 +25,7 @@ Build it with `stet build -o tmp/histories`, and put that on your PATH.
 |-|-|
 | `init STORE` | Makes a store in a folder. It takes `--max-runs` (4), `--reserve-days` (180) and `--idle-days` (30). |
 | `add STORE [FILE]` | Adds lines of `SERIES TIME VALUE` from the file or standard input, all or none. Times are RFC 3339, and have to rise within a series. |
+| `merge STORE [FILE]` | Takes the same lines in any order of time, all or none, and skips those that are stored already. With `--replace` it also corrects and withdraws readings. |
 | `read STORE SERIES` | Prints a series, and then on standard error how many jumps that took. A series in one run takes none. |
 | `list STORE` | Prints each series' runs, and how many pages it has in reserve. `3-5,9` is two runs, and `0:1` is slot 1 of the shared page 0. |
 | `stats STORE` | Prints the settings, and how the file's pages are used. |
@@ -36,12 +37,34 @@ command line, with 3 if a file can't be read or written, and with 4 if the store
 Commands may run at the same time.
 
 The last line of a batch needs its newline, or the whole batch is refused as cut off. A cut exactly
-between two lines can't be seen, so the lines before it are stored. Send only the rest after that,
-since a batch that repeats a reading is refused.
+between two lines can't be seen, so the lines before it are stored. After that, `merge` the whole
+export, since `add` refuses a batch that repeats a reading.
 
 A line is refused if its name has one of the invisible characters U+00AD, U+200B, U+2060 or U+FEFF.
 Otherwise names are compared byte for byte, so two that look alike can still be two series: the
 joiners U+200C and U+200D are allowed, and an accent that's typed two ways makes two names.
+
+### Late, repeated and corrected readings
+Here a second robot's export fills in a milking, and then two mistakes are mended: a wrong value,
+and a milking that was put down to the wrong cow.
+
+    $ histories merge barn <<END
+    bella 2026-01-01T12:00:00Z 80
+    bella 2026-01-01T07:00:00+01:00 11.50
+    END
+    added 1, replaced 0, withdrew 0, skipped 1, made 1 move
+    $ echo 'bella 2026-01-01T12:00:00Z 8' | histories merge barn
+    histories: line 1: conflict: bella at 2026-01-01T12:00:00Z is 80 in the store and 8 here, so nothing was merged
+    $ histories merge barn --replace <<END
+    bella 2026-01-01T12:00:00Z 8
+    daisy 2026-01-01T06:10:00Z -
+    rosie 2026-01-01T06:10:00Z 9
+    END
+    added 1, replaced 1, withdrew 1, skipped 0, started 1 run, made 1 move
+
+The value `-` withdraws a reading, and a series that's left with none is gone. Two lines of one batch
+that disagree are refused, even with `--replace`. So is a line at or before the last reading of a
+damaged series, with exit 4.
 
 ## How it works
 A page is 4,096 bytes, or 256 readings. A new series gets a slot of 32 readings on a shared page,
@@ -55,6 +78,9 @@ series' recent pace, but at most doubles the series. When a run fills, the serie
 If no gap will do, every idle series gives back its empty pages. Only if that doesn't help does the
 file grow.
 
+A merge appends in the same way. But a series that it changes at or before its last reading is read,
+checked and written whole to a new place, and its old room is free from the next batch on.
+
 The folder has two files: `pages` holds the readings, and `catalog` says where they are. A batch
 writes only where the saved catalog has no reading, syncs, and then replaces the catalog by a
 rename. So a kill leaves nothing to recover. This assumes that a power cut doesn't garble bytes
@@ -65,16 +91,29 @@ readings, a day's batch took 0.2 s and a cow's history read in 10 ms. Each comma
 catalog, which is about 120 bytes for each series, and each batch rewrites it. A batch, or a series
 that's being read, is held in memory at about 32 bytes for each reading.
 
+With 1,000 cows on two robots for three years (3.3 million readings in 2,192 merges), the file was
+101 MB, or 1.9 times the size of its readings. In the last month, a day's first export took 0.01 s
+and its second 0.05 s. The second moves about half the herd, so its time grows with their histories,
+and the file needs room for both copies. `test/robots.py 1000 1096` measures this. A merge of 10
+million lines took 3 s, and about 90 bytes of memory for each. It also holds every series that it
+rewrites.
+
 ## What's proved, checked and tested
 **Proved**
-- Wherever `add` is killed, it hasn't written over or cut off a byte of a stored reading, so the old
-  catalog reads every series as it did.
+- Wherever `add` or `merge` is killed, it hasn't written over or cut off a byte of a stored reading,
+  so the old catalog reads every series as it did.
 - By the catalog that `add` saves, every series has its old readings and then its new ones, in order,
-  whether or not it moved. A series that matched its checksum still does.
-- `add` takes the lock and syncs the store's folder before it writes. It saves the new catalog only
+  whether or not it moved. A series matches its checksum afterward exactly if it did before.
+- By the catalog that `merge` saves, every series is in order and has exactly the readings that the
+  lines give, and its old ones that they don't mention. Without `--replace` it has all of its old
+  ones. Once lines are merged they agree with the store, and a series whose lines all agree is
+  neither appended to nor rewritten.
+- `merge` reads no series to compare that its lines don't name, and rewrites only intact ones. A
+  damaged series is still damaged afterward.
+- A batch takes the lock and syncs the store's folder before it writes. It saves the new catalog only
   after every write and then a sync of the pages have succeeded, and reports success only after that.
-  A saved catalog loads again unchanged. Only `init` and `add` change a store's files.
-- A batch is refused as late exactly when one of its readings isn't after its series' last.
+  A saved catalog loads again unchanged. Only `init`, `add` and `merge` change a store's files.
+- `add` refuses a batch as late exactly when one of its readings isn't after its series' last.
 - A read fetches the series' readings in order, and reports the number of jumps that it made. It
   refuses a series whose bytes and file are intact only if the disk fails. A reading's 16 bytes decode
   to the same time and value.
@@ -89,7 +128,9 @@ that's being read, is held in memory at about 32 bytes for each reading.
   own series had don't count as unused there. Each time that the file grows, the allocator has no
   slot, extension or gap that suits, and all of the new pages go to the series that needed them, or
   become the shared page for its slot.
-- A series is idle just as NOTES.md says, and one that's neither idle nor in the batch loses no room.
+- After `add`, a series is idle just as NOTES.md says, and one that's neither idle nor in the batch
+  has lost no room. After `merge`, the clock is at the newest reading, and no series was last active
+  later than that.
 
 **Where the proofs stop**
 - They assume that the file holds what was written to it and nothing else changes it, that a sync
@@ -98,6 +139,9 @@ that's being read, is held in memory at about 32 bytes for each reading.
 - Those about readings start from the parsed batch and end at the bytes that are read. Splitting the
   input into lines, parsing them, refusing a cut-off batch or an invisible character, and printing
   readings and counts, are only tested. So is whether `check` exits with 3 or 4.
+- Those about what a merge stores are for a series that was in order, and ended at the time that the
+  catalog gave, and for values that aren't NaN. They say nothing of a merge that's refused, so that
+  it's refused only for a reason, and which reason comes first, is only tested.
 - They show that the lock is taken. That it's held to the end, keeps others out, and comes to a batch
   while readers keep arriving, is only tested.
 - They cover the calls that return, and don't rule out a panic. The checks below stop a bad plan with
@@ -107,10 +151,12 @@ that's being read, is held in memory at about 32 bytes for each reading.
 - Before a batch is written: none of its readings or copies lands on a stored reading or on another
   of its writes. In every catalog that's loaded or saved, each run is inside the file and no cell is in
   two runs. It's proved that these checks are made and miss nothing. The allocator isn't proved to
-  pass them, and the first two items above rely on them.
+  pass them, and the first three items above rely on them.
 - Before pages are given back: they aren't free already, and no gap ends just in front of them.
 - Before a series is printed: it matches its checksum. The catalog has a checksum too. It's proved
   that neither check is skipped, but a CRC-32 misses about one random change in four billion.
+- Before a merge uses a series that it has read: it matches its checksum, its times rise, and it ends
+  when the catalog says.
 
 **Only tested**
 - What a store holds after a kill, a power cut or a disk error at each file operation of each kind of
@@ -118,3 +164,8 @@ that's being read, is held in memory at about 32 bytes for each reading.
 - The size of reservations, which gap is chosen, that a series stays put while its readings fit, that
   a shared page's free slots are all found, the text of `list` and `stats`, and commands that run at
   the same time.
+- Drawn merges are compared with a plain model: their counts, their conflicts, lines that repeat each
+  other, and which series they wake. The store's files have to be the same, byte for byte, after a
+  merge is sent again, without its skipped lines, and by `add` where that accepts the batch.
+- That a merge takes back the old reservation of an idle series that it moves or empties, before the
+  file grows.

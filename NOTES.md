@@ -1,9 +1,9 @@
 # Notes
 
 ## Open questions
-- A series that a merge empties has its room "free from the next batch on", but if it's idle, rule 4
-  wants its reservation back before the file grows. Rule 4 wins: the same batch may take those empty
-  pages, but only if the file would otherwise grow.
+- What should `set` do when `--max-runs` is lowered below the runs that a series already has? Rule 3
+  has to hold at once, so `set` moves each such series to one run. That can make the file longer for
+  good, by up to the room that those series have. The other choice is to refuse the setting.
 
 ## Rules that must always hold
 1. A series reads back complete and in order, whenever a move was killed.
@@ -22,6 +22,10 @@
 11. Sending the same merge again straight away changes nothing.
 12. Without `--replace`, no stored reading is ever changed or lost.
 13. A merge never makes a damaged series pass as intact.
+14. After `set`, every series reads back with just the readings that it had.
+15. Wherever `set` is killed, the store has all of the old settings or all of the new. Once it has
+    succeeded, a power cut doesn't undo it.
+16. When `set` and a batch run at the same time, neither one's work is lost.
 
 ## Other rules
 - A reading is a time and one number, so a cow's yield and her temperature are two series.
@@ -66,15 +70,25 @@
 - A gap suits a new run if it holds the readings and at least half of the reservation. So the file
   can grow while it has smaller gaps.
 - Room that a moved or emptied series leaves is free from the next batch on. The file never shrinks.
+- A merge that empties an idle series may use its empty pages, but only if the file would otherwise
+  grow.
 - Only `merge --replace` removes a reading, and a series that's left with none is gone.
-- The settings can't be changed after `init`.
+- Idleness goes by the current `--idle-days`, from when a series was last active. So raising it can
+  make an idle series active again, though room that was taken back isn't returned. `set` isn't
+  activity, and doesn't move the clock.
+- A new `--reserve-days` doesn't resize the reservations that are already made. A series that `set`
+  moves takes its whole reservation along, so only a gap that holds all of it suits. But if it's idle
+  by the new settings, it gives its reservation back as it moves.
+- `set` moves a damaged series like any other, and it stays damaged.
+- If `set` is killed, or says that the settings may or may not be changed, run it again.
 - If `add` or `merge` is killed, or says that the batch may or may not be stored, send it again
   before any later one. If it's there already, `add` refuses it and `merge` skips it.
-- A batch waits for the commands that are reading when it arrives, and later ones wait for it.
+- A batch or a `set` waits for the commands that are reading when it arrives, and later ones wait for
+  it.
 - A damaged series can't be read, but still takes readings after its last, and the others aren't
   affected. A merge with any line at or before that reading is refused, so it can't mend the series.
-- If the file of pages has been cut short, no batch is stored. If it's missing, the whole store is
-  damaged.
+- If the file of pages has been cut short, no batch is stored and no setting is changed. If it's
+  missing, the whole store is damaged.
 - A read that the disk refuses isn't counted as damage. It stops the command with 3, except that
   `check` goes on once the store is open. If the size of the file of pages is refused, `check` still
   names the series that it found, and exits with 3 unless one of them is damaged.

@@ -13,7 +13,7 @@ import ./space { Space }
 
 pub type Positive = Int where it >= 1, "has to be at least 1"
 
-// These are chosen when a store is made.
+// These are chosen when a store is made, and `set` changes them.
 pub data Settings {
   max_runs: Positive = 4,        // the most runs that one series may occupy
   reserve_days: Positive = 180,  // reserve room for this many days at a series' recent pace
@@ -106,7 +106,7 @@ pub type Catalog {
 
 pub Catalog is Bytes { is_saved = true }
 
-// What a batch does to one series. `cells` are the new readings.
+// What a batch or a `set` does to one series. `cells` are the new readings.
 pub data Step { placement: Placement, transfer: Transfer, cells: List<u8> }
 pub data Plan { steps: List<Step> = [], reclaimed: Int = 0 }
 
@@ -776,14 +776,45 @@ fn reclaim(
   }
 
   var freed = 0
-  for _, edit one in series {
-    if one.is_idle(clock, settings) and one.layout.trim() is some(span) {
-      space.give_back(span)
-      freed += span.size
+  for _, edit one in series { freed += one.give_back_if_idle(clock, settings, edit space) }
+  freed
+}
+
+// Returns how many cells that freed.
+fn Series.give_back_if_idle(
+  edit self,
+  clock: Moment,
+  settings: Settings,
+  edit space: Space,
+) -> Int {
+  if not @is_idle(clock, settings) { return 0 }
+  span = @layout.trim() else return 0
+  space.give_back(span)
+  span.size
+}
+
+// A series that has more runs than the new settings allow is moved to one.
+pub fn Catalog.change_settings(edit self, settings: Settings) -> Plan {
+  var space = Space.around(@runs(), @end), plan = Plan {}, has_reclaimed = false
+  for name in @series.keys() {
+    if @series[name].layout.runs.size <= settings.max_runs { continue }
+
+    // An active series takes its reservation along, and an idle one gives it back.
+    plan.reclaimed += @series[name].give_back_if_idle(@clock, settings, edit space)
+    size = @series[name].layout.size()
+    if not has_reclaimed and space.best_fit(size) is none {
+      plan.reclaimed += reclaim(edit @series, @clock, settings, edit space)
+      has_reclaimed = true
     }
+
+    span = placing.take_run(size, edit space)
+    transfer = @series[name].layout.relocate(span, count: 0)
+    plan.steps.push(Step { placement: :relocate(span), transfer, cells: [] })
   }
 
-  freed
+  @settings = settings
+  @end = space.end
+  plan
 }
 
 fn Catalog.refuse_late(self, batch: Batch) {

@@ -65,6 +65,22 @@ fn Farm.expect_room_is_used(self, before: Catalog) {
   }
 }
 
+fn Farm.write(edit self, plan: Plan, before: Catalog) {
+  expect audit.is_safe_to_write(plan, before) and audit.is_sound(@catalog)
+  @file.grow_to(@catalog.end * cell_bytes, 0)
+  for step in plan.steps {
+    cells = read_spans(@file, step.transfer.source) + step.cells
+    var at = 0
+    for span in step.transfer.target {
+      size = span.size * cell_bytes
+      @file[span.start * cell_bytes..span.end() * cell_bytes].copy_from(cells[at..at + size])
+      at += size
+    }
+
+    expect at == cells.size
+  }
+}
+
 // Adds a batch whose readings are spread evenly over some days, except that the series
 // `stops_early` has all of its own on the first. Once the writes are done, the old catalog has to
 // read the old histories, as it would after a kill, and the new one the new.
@@ -84,20 +100,7 @@ fn Farm.add(edit self, days: Int, counts: [(Str, Int)], stops_early: Str = "") -
 
   @now += 24h * days
   plan = @catalog.add(batch)
-  expect audit.is_safe_to_write(plan, catalog_before) and audit.is_sound(@catalog)
-  @file.grow_to(@catalog.end * cell_bytes, 0)
-  for step in plan.steps {
-    cells = read_spans(@file, step.transfer.source) + step.cells
-    var at = 0
-    for span in step.transfer.target {
-      size = span.size * cell_bytes
-      @file[span.start * cell_bytes..span.end() * cell_bytes].copy_from(cells[at..at + size])
-      at += size
-    }
-
-    expect at == cells.size
-  }
-
+  @write(plan, catalog_before)
   @expect_readable_by(catalog_before, expected_before)
   @expect_readable_by(@catalog, @expected)
   @expect_fair_reclaiming(catalog_before)
@@ -329,6 +332,76 @@ test "the clock goes back to the newest reading that's left, or to where it bega
   expect farm.catalog.clock == newest and farm.catalog.series["c"].active_at == newest
   for name in ["a", "c"] { _ = farm.correct(name, Batch.new()) }
   expect farm.catalog == Catalog { ..Catalog.new(Settings {}), end: 6 * page_cells }
+}
+
+fn Farm.set(edit self, settings: Settings) -> Plan {
+  before = copy @catalog
+  plan = @catalog.change_settings(settings)
+  @write(plan, before)
+  @expect_readable_by(before, @expected)
+  @expect_readable_by(@catalog, @expected)
+  expect @catalog.settings == settings and @catalog.clock == before.clock
+  plan
+}
+
+// "a" has 1,300 readings on pages 0 to 4 and 10, and five more pages in reserve. "b" is between its
+// runs, has two pages in reserve, and was last active ten days earlier.
+fn farm_with_two_runs() -> Farm {
+  var farm = farm_with_reservation()
+  _ = farm.add(10, [("b", 600)])
+  _ = farm.add(10, [("a", 700)])
+  expect farm.pages_of("a") == [(0, 5), (10, 6)] and farm.pages_of("b") == [(5, 5)]
+  farm
+}
+
+test "settings that every series is within change nothing else, even if they make one idle" {
+  var farm = farm_with_two_runs()
+  settings = Settings { max_runs: each(2, 9), reserve_days: each(1, 999), idle_days: each(1, 99) }
+  expected = Catalog { ..farm.catalog, settings }
+  expect farm.set(settings) == Plan {} and farm.catalog == expected
+}
+
+test "a series with too many runs is moved to one, with the reservation that it had" {
+  var farm = farm_with_two_runs()
+  expect farm.set(Settings { max_runs: 1, reserve_days: each(1, 999) }).reclaimed == 0
+  expect farm.pages_of("a") == [(16, 11)] and farm.pages_of("b") == [(5, 5)]
+}
+
+test "the file doesn't grow for a move until what's idle by the new settings is taken back" {
+  var farm = farm_with_two_runs()
+  expect farm.set(Settings { max_runs: 1, idle_days: 10 }).reclaimed == 2 * page_cells
+  expect farm.pages_of("a") == [(16, 11)] and farm.pages_of("b") == [(5, 3)]
+}
+
+test "an idle series gives back its reservation as it moves, and may move into it" {
+  var farm = farm_with_two_runs()
+  _ = farm.add(30, [("b", 1)])
+  expect farm.set(Settings { max_runs: 1 }).reclaimed == 5 * page_cells
+  expect farm.pages_of("a") == [(11, 6)] and farm.catalog.end == 17 * page_cells
+}
+
+test "a series that a higher limit makes active again keeps its reservation as it moves" {
+  var farm = farm_with_two_runs()
+  _ = farm.add(30, [("b", 1)])
+  expect farm.set(Settings { max_runs: 1, idle_days: 31 }).reclaimed == 0
+  expect farm.pages_of("a") == [(16, 11)]
+}
+
+test "a move takes an idle reservation in place of a longer file, but only if no gap will do" {
+  var farm = Farm.new(2)
+  _ = farm.add(200, [("a", 100)])
+  _ = farm.add(1, [("idle", 600)])
+  _ = farm.add(400, [("a", 156)])
+  _ = farm.add(1, [("idle", 1)])
+  _ = farm.add(1, [("a", 1)])
+  expect farm.pages_of("a") == [(0, 1), (6, 1)] and farm.pages_of("idle") == [(1, 5)]
+
+  has_gap = each(false, true)
+  if has_gap { farm.catalog.end += 2 * page_cells }
+  end = farm.catalog.end
+  _ = farm.set(Settings { max_runs: 1, idle_days: 1 })
+  expect farm.pages_of("a") == [(if has_gap { 7 } else { 4 }, 2)] and farm.catalog.end == end
+  expect farm.pages_of("idle") == [(1, if has_gap { 5 } else { 3 })]
 }
 
 // These are on either side of a slot and a page.

@@ -79,6 +79,9 @@ pub fn Layout.count(self) -> Int {
   @runs.sum(run => run.used)
 }
 
+// Returns the size of all of its runs, whether they're filled or not.
+pub fn Layout.size(self) -> Cells { @runs.sum(run => run.size) }
+
 pub fn Layout.is_shared(self) -> Bool { @runs.last() is some(run) and run.is_slot() }
 
 // Returns how many more readings fit in the last run.
@@ -201,13 +204,16 @@ pub fn Layout.append(edit self, count: Cells, placement: Placement) -> Transfer 
       target.push(@push_run(span, count - room))
       Transfer { source: [], target }
     }
-    :relocate(span) => {
-      source = @used_spans()
-      total = @count() + count
-      @runs.clear()
-      Transfer { source, target: [@push_run(span, total)] }
-    }
+    :relocate(span) => @relocate(span, count)
   }
+}
+
+// Gives up all of its runs for this one, which holds its readings and then `count` new ones.
+pub fn Layout.relocate(edit self, span: Span, count: Cells) -> Transfer {
+  source = @used_spans()
+  total = @count() + count
+  @runs.clear()
+  Transfer { source, target: [@push_run(span, total)] }
 }
 
 fn Layout.fill(edit self, count: Cells) -> Span {

@@ -140,7 +140,7 @@ fn Request.needed_at_end(self, space: Space) -> Cells {
   whole_pages(@reservation + if extends { @shortfall() } else { @new_run_fill() })
 }
 
-// This is the only way that the file grows.
+// This is the only way that a batch makes the file grow.
 pub fn Request.place_in_longer_file(self, edit space: Space) -> Placement {
   proved require not @has_room_in(space)
   claim @is_met_by(result)
@@ -158,4 +158,13 @@ pub fn Request.place_in_longer_file(self, edit space: Space) -> Placement {
   // allow(slow-guard): its check is one lookup in a sorted map
   space.grow(@needed_at_end(space))
   @place(edit space) else panic("the file has grown by enough")
+}
+
+// Takes a run of just this size from the smallest gap that holds it, or else from a longer file.
+pub fn take_run(size: Cells, edit space: Space) -> Span {
+  if space.best_fit(size) is none { space.grow(size) }
+  gap = space.best_fit(size) else panic("the file has grown by enough")
+  span = Span { start: gap.start, size }
+  space.take_pages(span)
+  span
 }

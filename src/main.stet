@@ -4,7 +4,7 @@ import io
 import system
 import time
 import ./batch { Batch, LineError }
-import ./catalog { Catalog, Late, Settings }
+import ./catalog { Catalog, Late, SettingChanges, Settings }
 import ./edits { Edits }
 import ./merging { Conflict }
 import ./pages
@@ -15,6 +15,7 @@ import ./store { Findings, StoreError }
 // Keeps many growing series, each in a few contiguous runs of pages.
 type Command =
   | init(store: cli.File, Settings)  // make an empty store
+  | set(store: cli.File, SettingChanges)  // change some of a store's settings
   | add(store: cli.File, file: cli.FileOrDash?)  // add lines of SERIES TIME VALUE, all or none
   | merge(store: cli.File, file: cli.FileOrDash?, MergeOptions)  // add lines in any order of time
   | read(store: cli.File, series: Text)  // print a series, and report its jumps
@@ -32,7 +33,14 @@ MergeOptions is cli.Cli
 
 // No command, even one that's added later, changes a store in any way that the claims in store.stet
 // don't cover.
-claim never uses files except [files.read, store.create, store.add, store.merge, store.lock]
+claim never uses files except [
+  files.read,
+  store.create,
+  store.set,
+  store.add,
+  store.merge,
+  store.lock,
+]
 
 const cut_short_message = "the file of pages has been cut short"
 
@@ -66,6 +74,10 @@ fn read_lines(file: Path?, handle: fn([u8], Int) fails LineError) {
 
     input.skip(size)
   }
+}
+
+fn set(folder: Path, changes: SettingChanges) {
+  io.print_error(reports.set_summary(store.set(folder, changes)))
 }
 
 fn add(folder: Path, file: Path?) {
@@ -147,6 +159,7 @@ fn run(command: Command) {
 
   match command {
     :init(folder, settings) => store.create(folder.path(), settings)
+    :set(folder, changes) => set(folder.path(), changes)
     :add(folder, file) => add(folder.path(), file?.path())
     :merge(folder, file, options) => merge(folder.path(), file?.path(), options.replace)
     :read(folder, name) => read(folder.path(), name)
@@ -160,7 +173,7 @@ fn report(exit: Exit, message: Str) -> u8 {
   io.report(exit.code, "histories: {system.unquoted_line(message)}")
 }
 
-fn report_store_error(error: StoreError) -> u8 {
+fn report_store_error(error: StoreError, command: Command) -> u8 {
   match error {
     :missing => report(:refused, "there's no store in that folder; make one with init")
     :already_exists => report(:refused, "that folder already has a store's files")
@@ -168,6 +181,8 @@ fn report_store_error(error: StoreError) -> u8 {
     :damaged_catalog => report(:damaged, "the catalog is damaged or missing")
     :missing_pages => report(:damaged, "the file of pages is missing")
     :damaged_series(name) => report(:damaged, "the series {name} is damaged")
+    :unconfirmed(cause) if command is :set(_, _) =>
+      report(:io_failed, "the settings may or may not be changed: {cause}")
     :unconfirmed(cause) => report(:io_failed, "the batch may or may not be stored: {cause}")
   }
 }
@@ -209,7 +224,7 @@ fn main() -> u8 {
         "{late.name} already has readings up to {time.Timestamp.of(late.last)}, so nothing was added",
       )
       Conflict(conflict) => report_conflict(conflict)
-      StoreError(error) => report_store_error(error)
+      StoreError(error) => report_store_error(error, command)
       Findings(found) => report_findings(found)
       pages.TooShort(_) => report(:damaged, cut_short_message)
       io.Error(error) => report(:io_failed, "{error}")

@@ -5,6 +5,16 @@ import ./helpers {
   succeed, with_store,
 }
 
+const store_commands: List<Text> = [
+  "set db --idle-days 9",
+  "add db",
+  "merge db",
+  "read db a",
+  "list db",
+  "stats db",
+  "check db",
+]
+
 test "readings from a file and from standard input read back in order" with scenarios {
   with_store("", () => {
     write_file("in", "bella 2026-01-01T06:00:00Z 11.5\ndaisy 2026-01-01T06:10:00Z 9\n")
@@ -122,7 +132,7 @@ test "init leaves an existing store alone, even if its catalog is lost" with sce
 test "a wrong command line, store or file has its own exit code" with scenarios {
   with_store("", () => {
     expect run_command("init other --max-runs 0").exit_code == 2
-    expect run_command(each("add other", "merge other", "read other a"))
+    expect run_command(each("add other", "merge other", "read other a", "set other --idle-days 9"))
       == failure(1, "there's no store in that folder; make one with init")
     expect run_command(each("add db x", "merge db x"))
       == failure(3, "\"x\": no such file or folder")
@@ -150,7 +160,7 @@ test "damage anywhere in the catalog stops every command" (position: u16, cut: B
     catalog = contents_of("db/catalog")
     at = Int(position) % catalog.size
     if cut { write_file("db/catalog", catalog[..at]) } else { flip_bit("db/catalog", at) }
-    for command in ["add db", "merge db", "read db a", "list db", "stats db", "check db"] {
+    for command in store_commands {
       expect run_command(command) == failure(4, "the catalog is damaged or missing")
     }
   })
@@ -164,7 +174,7 @@ test "a file of pages that was cut short isn't added to, and what's left still r
     expect succeed("read db a").stdout == history("a", 2)
     expect run_command("read db b") == failure(4, "the series b is damaged")
     cut_short = "the file of pages has been cut short"
-    expect run_command(each("add db", "merge db")) == failure(4, cut_short)
+    expect run_command(each("add db", "merge db", "set db --idle-days 9")) == failure(4, cut_short)
     expect run_command("check db")
       == CommandResult { ..failure(4, "{cut_short}; found damage in 1 series"), stdout: "b\n" }
   })
@@ -174,7 +184,7 @@ test "a store that has lost its file of pages is damaged" with scenarios {
   with_store("", () => {
     add_lines(lines("a", 0, 2))
     remove_file("db/pages")
-    for command in ["add db", "merge db", "read db a", "list db", "stats db", "check db"] {
+    for command in store_commands {
       expect run_command(command) == failure(4, "the file of pages is missing")
     }
   })

@@ -46,6 +46,10 @@ pub fn merge_summary(merged: Merge, plan: Plan) -> Text {
     + "skipped {tally.skipped}{describe_placements(plan, rewritten)}"
 }
 
+pub fn set_summary(plan: Plan) -> Text {
+  "saved the settings{describe_placements(plan, rewritten: 0)}"
+}
+
 pub fn read_summary(fetched: Fetched) -> Text {
   "{count_of(fetched.cells.size / cell_bytes, "reading")}, {count_of(fetched.jumps, "jump")}"
 }

@@ -7,7 +7,7 @@ import crc
 import io
 import ./audit
 import ./batch { Batch }
-import ./catalog { Catalog, Plan, Settings }
+import ./catalog { Catalog, Plan, SettingChanges, Settings }
 import ./edits { Edits }
 import ./merging { Merge }
 import ./pages { Fetched }
@@ -220,6 +220,18 @@ pub fn merge(folder: Path, edits: Edits) -> (Merge, Plan) {
   proof read_back.adding_revises(merged.revision, snapshot.catalog, kept, next)
   commit(folder, snapshot.catalog, next, plan, proof_only(merged.revision.batch), proof_only(kept))
   (merged, plan)
+}
+
+// It's committed like a batch with no readings, so the settings switch together with any moves.
+pub fn set(folder: Path, changes: SettingChanges) -> Plan {
+  _lock = lock(folder, shared: false)
+  saved = load_catalog(folder)
+  io.sync(folder)
+
+  var next = copy saved
+  plan = next.change_settings(saved.settings.changed_by(changes))
+  commit(folder, saved, next, plan, proof_only(Batch.new()), proof_only(saved))
+  plan
 }
 
 // The plan adds `batch` to `kept`, which is the saved catalog without any series that a merge

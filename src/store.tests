@@ -2,7 +2,7 @@
 import system { FakeDisk }
 import tasks
 import server/scenarios { check_all_or_nothing, check_concurrent, power_loss, run_command }
-import ./helpers { add_lines, history, lines, succeed }
+import ./helpers { add_lines, disk_error, failure, history, lines, run_failing, succeed }
 import ./main
 
 const reads: List<Text> = ["read db a", "read db b", "read db c"]
@@ -83,6 +83,47 @@ test "whatever fails, a merge that moves an idle series into its own reservation
     add_lines(lines("b", 500, 501))
     check_all_or_nothing("merge db --replace", input: "a 2020-01-01T00:00:00Z -\n", reads: reads)
     expect succeed("list db").stdout.contains(" pages=1 reserved=0\nb ")
+  })
+}
+
+// Gives a and b two runs each, and a page in reserve. The last reading of b is a week before a's.
+fn add_in_two_runs() {
+  _ = succeed("init db")
+  add_lines(lines("a", 0, 100) + lines("b", 0, 100))
+  add_lines(lines("a", 100, 320) + lines("b", 100, 300))
+}
+
+const new_settings = "--max-runs 1 --reserve-days 9 --idle-days 5"
+
+test "whatever fails, the store has all of the old settings or all of the new" with scenarios {
+  (options, summary) = each(
+    ("--max-runs 2 --reserve-days 9 --idle-days 5", ""),
+    (new_settings, ", made 2 moves, reclaimed 1 page"),
+  )
+  scenarios.run(main.main, autostart: false, () => {
+    add_in_two_runs()
+    expect succeed("set db {options}").stderr == "saved the settings{summary}\n"
+  })
+
+  scenarios.run(main.main, autostart: false, () => {
+    add_in_two_runs()
+    check_all_or_nothing("set db {options}", reads: reads + ["stats db", "list db"])
+  })
+}
+
+test "a disk error stops set with 3, and it says if the settings may have changed" with scenarios {
+  unsure = "the settings may or may not be changed: {disk_error.replace("pages", "catalog")}"
+  (call, message) = each(
+    ("Disk.read_at, 1", disk_error),
+    ("Disk.sync_yielding, 2", disk_error),
+    ("Disk.sync_yielding, 3", unsure),
+    ("Disk.sync_yielding, 4", unsure),  // The simulator then cuts the power, to undo the rename.
+  )
+  scenarios.run(main.main, autostart: false, () => {
+    add_in_two_runs()
+    before = succeed("stats db")
+    expect run_failing("set db {new_settings}", [call]) == failure(3, message)
+    expect succeed("stats db") == before
   })
 }
 
@@ -167,6 +208,20 @@ test "a move whose rename wasn't synced isn't undone once its old page has been 
   expect open("db").find_damage() == Findings {}
 }
 
+test "a move whose rename wasn't synced isn't undone once set has reused its old pages"
+    with Fs, Disk, FileInfo, FileControl = FakeDisk.new() {
+  create("db", Settings { max_runs: 2, reserve_days: 1 })
+  _ = add("db", batch_of(input_for((0, 0, 0), (300, 100, 0))))
+  _ = add("db", batch_of(input_for((300, 100, 0), (600, 300, 0))))
+  add_without_last_sync(lines("a", 600, 900))
+
+  changes = SettingChanges { max_runs: 1, reserve_days: none, idle_days: none }
+  Disk.power_loss_after = each(0..12)
+  _ = set("db", changes) catch _ {}
+  Disk.restart(each(0..9))
+  expect open("db").find_damage() == Findings {}
+}
+
 table Concurrent | arguments: Str | input: Text {
   move_a         | "add db"       | lines("a", 100, 300)
   start_c        | "add db"       | lines("c", 0, 100)
@@ -186,6 +241,45 @@ test "two commands at once act as if one ran after the other" with scenarios {
       first_input: first.input,
       second_input: second.input,
     )
+  })
+}
+
+test "set and another command at once act as if one ran after the other" with scenarios {
+  (arguments, input) = each(
+    ("add db", lines("a", 320, 800) + lines("c", 0, 100)),
+    ("merge db", lines("b", -1, 0)),
+    ("read db a", ""),
+    ("set db --reserve-days 7", ""),
+  )
+  set = "set db --max-runs 1 --idle-days 5"
+  state = reads + ["stats db", "list db"]
+  scenarios.run(main.main, autostart: false, () => {
+    add_in_two_runs()
+    if each(false, true) {
+      check_concurrent(set, arguments, reads: state, second_input: input)
+    } else {
+      check_concurrent(arguments, set, reads: state, first_input: input)
+    }
+  })
+}
+
+test "three robots that each change a setting between their batches lose nothing" with scenarios {
+  robots = [("a", "--max-runs 1"), ("b", "--reserve-days 2"), ("c", "--idle-days 3")]
+  scenarios.run(main.main, autostart: false, () => {
+    add_in_two_runs()
+    add_lines(lines("b", 300, 320) + lines("c", 0, 320))
+    simulate(only: [], () => {
+      _ = tasks.map(robots, ((name, option)) => {
+        add_lines(lines(name, 320, 330))
+        _ = succeed("set db {option}")
+        add_lines(lines(name, 330, 340))
+      })
+    })
+
+    expect succeed("stats db").stdout.starts_with("max-runs 1\nreserve-days 2\nidle-days 3\n")
+    for (name, _) in robots {
+      expect succeed("read db {name}").stdout == history(name, 340)
+    }
   })
 }
 

@@ -1,4 +1,5 @@
 import io
+import random
 import system { FakeDisk }
 import ./audit
 import ./layout { Span, page_cells }
@@ -35,20 +36,21 @@ fn Farm.expect_readable_by(self, catalog: Catalog, expected: Map<Text, List<u8>>
   }
 }
 
-// A series that's waiting for its next reading keeps its room for 30 days. After that it has less
-// than a page to spare whenever the file grows.
+// A series that's waiting for its next reading keeps its room until it's idle. After that it has
+// less than a page to spare whenever the file grows.
 fn Farm.expect_fair_reclaiming(self, before: Catalog) {
   newest = @last_fed.values().max() else return
+  idle_after = 24h * @catalog.settings.idle_days
   for name, last_fed in @last_fed {
     held = @catalog.series[name].layout.runs.sum(run => run.size)
     silence = newest - last_fed
-    if silence < 720h
+    if silence < idle_after
         and before.series.get(name) is some(was)
         and was.pace.last_time() == last_fed {
       expect held == was.layout.runs.sum(run => run.size)
     }
 
-    if silence >= 720h and @catalog.end > before.end {
+    if silence >= idle_after and @catalog.end > before.end {
       expect held - @expected[name].size / cell_bytes < page_cells
     }
   }
@@ -341,6 +343,14 @@ fn Farm.set(edit self, settings: Settings) -> Plan {
   @expect_readable_by(before, @expected)
   @expect_readable_by(@catalog, @expected)
   expect @catalog.settings == settings and @catalog.clock == before.clock
+  @expect_fair_reclaiming(before)
+  for name, was in before.series {
+    now = @catalog.series[name]
+    expect now == Series { ..was, layout: now.layout }
+    expect (now.layout.runs[0].start != was.layout.runs[0].start)
+      == (was.layout.runs.size > settings.max_runs)
+  }
+
   plan
 }
 
@@ -434,5 +444,27 @@ test "every series reads back, before and after each batch" (max_runs: RunLimit,
       List.filled_by(4, i => (names[i], visit.amounts[i].count)),
       if visit.stops_early { "b" } else { "" },
     )
+  }
+}
+
+// The steps are drawn from a seed, since generated lists are too short to give a series many runs.
+test "every series reads back, and keeps the room that it's due, as the settings change" (
+  seed: u64,
+) {
+  var farm = Farm.new(4), rng = random.new(seed)
+  names = ["a", "b", "c", "d"]
+  for _ in 0..4 {
+    for _ in 0..5 {
+      counts = List.filled_by(4, i => (names[i], Amount.all[rng.below(Amount.all.size)].count))
+      _ = farm.add(Wait.all[rng.below(Wait.all.size)].days, counts)
+    }
+
+    for max_runs in [1 + rng.below(3), 4] {
+      _ = farm.set(Settings {
+        max_runs,
+        reserve_days: 1 + rng.below(400),
+        idle_days: 1 + rng.below(60),
+      })
+    }
   }
 }

@@ -1,10 +1,10 @@
-// Drawn merges through the real main, against a plain model of the rules.
+// Drawn merges and changes of settings through the real main, against a plain model of the rules.
 import random
 import time
 import server/scenarios { run_command }
 import ./helpers { store_files, succeed, with_store }
 
-// Time is counted in ticks of eight hours, so a series is idle after 90. No value is a withdrawal.
+// Time is counted in ticks of eight hours, so a day has three. No value is a withdrawal.
 data Line { name: Text, tick: Int, value: Int? }
 
 fn timestamp(tick: Int) -> Text { "{time.Timestamp.of(Moment.epoch() + 8h * tick)}" }
@@ -18,7 +18,12 @@ fn as_input(lines: [Line]) -> Text {
   input
 }
 
-data Model { values: Map<(Text, Int), Int> = Map(), active_at: Map<Text, Int> = Map() }
+data Model {
+  values: Map<(Text, Int), Int> = Map(),
+  active_at: Map<Text, Int> = Map(),
+  settings: Map<Text, Int> =
+    Map.of_pairs([("max-runs", 2), ("reserve-days", 180), ("idle-days", 30)]),
+}
 
 type Answer = conflict(line_number: Int) | merged(summary: Text, unskipped: List<Line>)
 
@@ -71,14 +76,17 @@ fn Model.merge(edit self, lines: [Line], may_replace: Bool) -> Answer {
 type Cow = a | b | c
 
 fn Model.expect_in_store(self, has_grown: Bool) {
+  expect succeed("stats db").stdout.lines()[..3].join(" ")
+    == @settings.map((name, value) => "{name} {value}").join(" ")
   listing = succeed("list db").stdout
   for cow in Cow.all {
     expect run_command("read db {cow.name}").stdout == @history(cow.name)
     rows = listing.lines().filter(row => row.starts_with(cow.name))
     expect rows.is_empty() == @history(cow.name).is_empty()
     for row in rows {
-      expect row.contains(" idle ") == (@clock() - @active_at[cow.name] >= 90)
-      expect row.count(",") < 2
+      expect row.contains(" idle ")
+        == (@clock() - @active_at[cow.name] >= 3 * @settings["idle-days"])
+      expect row.count(",") < @settings["max-runs"]
       if has_grown and row.contains(" idle ") { expect row.ends_with(" reserved=0") }
     }
   }
@@ -131,12 +139,35 @@ fn Delivery.lines(self) -> List<Line> {
   })
 }
 
+// Gives `set` some of the options, or none, in both stores.
+fn Model.set_at_random(edit self, edit rng: random.Rng) {
+  var options = ""
+  for (name, values) in [
+    ("max-runs", [1, 2, 3]),
+    ("reserve-days", [1, 30, 365]),
+    ("idle-days", [1, 30, 200]),
+  ] {
+    if rng.below(2) == 0 { continue }
+    @settings[name] = values[rng.below(3)]
+    options.add(" --{name} {@settings[name]}")
+  }
+
+  size_before = store_files("db").1.size
+  for folder in ["db", "twin"] {
+    expect run_command("set {folder}{options}").exit_code == if options == "" { 2 } else { 0 }
+  }
+
+  @expect_in_store(has_grown: store_files("db").1.size > size_before)
+}
+
 test "merges do what the model does, and skipped lines and repeats do nothing" (seed: u64)
     with scenarios {
+  changes_settings = each(false, true)
   with_store("--max-runs 2", () => {
     _ = succeed("init twin --max-runs 2")
     var model = Model {}, rng = random.new(seed)
     for _ in 0..30 {
+      if changes_settings and rng.below(3) == 0 { model.set_at_random(edit rng) }
       delivery = Delivery.draw(edit rng)
       option = if delivery.may_replace { "--replace" } else { "" }
       lines = delivery.lines()

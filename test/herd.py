@@ -52,6 +52,15 @@ def page_count(pages):
     return sum(int(ends[-1]) - int(ends[0]) + 1 for ends in ranges)
 
 
+def expect_histories(listed):
+    for cow in filter(lambda cow: cow.history, cows):
+        read = run("read", "db", cow.name)
+        assert read.stdout == "".join(cow.history), cow.name
+        assert int(read.stderr.split()[2]) == listed[cow.name]["pages"].count(","), read.stderr
+
+    run("check", "db")
+
+
 run("init", "db", f"--max-runs={MAX_RUNS}", f"--idle-days={IDLE_DAYS}")
 cows = [Cow(number) for number in range(herd_size)]
 stalls = list(cows)
@@ -79,13 +88,22 @@ for first_day in range(0, days, batch_days):
 for verb in ["extended", "started", "made", "reclaimed"]:
     assert verb in summaries, verb
 
-for cow in filter(lambda cow: cow.history, cows):
-    read = run("read", "db", cow.name)
-    assert read.stdout == "".join(cow.history), cow.name
-    assert int(read.stderr.split()[2]) == listed[cow.name]["pages"].count(","), read.stderr
-
-run("check", "db")
+expect_histories(listed)
 print(run("stats", "db").stdout, end="")
 overhead = os.path.getsize("db/pages") / (16 * sum(cow.count for cow in cows))
 print(f"the file is {overhead:.2f} times the size of its readings")
 assert overhead < 2
+
+# Every cow that has more than one run is moved, and only a dry or sold one loses her reservation.
+size_before = os.path.getsize("db/pages")
+print(run("set", "db", "--max-runs=1", "--reserve-days=1").stderr, end="")
+assert os.path.getsize("db/pages") > size_before
+moved = listing()
+for cow in filter(lambda cow: cow.count, cows):
+    was, now = listed[cow.name], moved[cow.name]
+    assert "," not in now["pages"] and now["readings"] == was["readings"], (cow.name, now)
+    if today - cow.last_day != IDLE_DAYS:  # On that day, it depends on the hour.
+        assert now["reserved"] == (was["reserved"] if today - cow.last_day < IDLE_DAYS else "0"), cow.name
+
+expect_histories(moved)
+print(f"that took the file from {size_before / 1e6:.0f} MB to {os.path.getsize('db/pages') / 1e6:.0f} MB")

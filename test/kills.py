@@ -61,6 +61,32 @@ def kill_repeatedly(command, batch, first, end):
     print(f"{command}: {cut_short} of 40 kills came after the writing had begun, and before the switch")
 
 
+def kill_set_repeatedly():
+    command = [PROGRAM, "set", "db", "--max-runs=1", "--reserve-days=7", "--idle-days=9"]
+    restore()
+    before = run("stats", "db").stdout
+    began = time.monotonic()
+    assert "made 20 moves" in run(*command[1:]).stderr
+    duration = time.monotonic() - began
+    after = run("stats", "db").stdout
+    assert after.startswith("max-runs 1\nreserve-days 7\nidle-days 9\n") and "most-runs 1\n" in after
+
+    cut_short = 0
+    for _ in range(40):
+        restore()
+        setting = subprocess.Popen(command, stderr=subprocess.DEVNULL)
+        time.sleep(rng.uniform(0, duration))
+        setting.kill()
+        if setting.wait() != 0 and run("stats", "db").stdout == before:
+            cut_short += os.path.getsize("db/pages") > os.path.getsize("base/pages")
+            expect_histories(0, AFTER)
+            run(*command[1:])
+        assert run("stats", "db").stdout == after
+        expect_histories(0, AFTER)
+
+    print(f"set: {cut_short} of 40 kills came after the writing had begun, and before the switch")
+
+
 rng = random.Random(1)
 write_batch("first", 0, BEFORE)
 write_batch("second", BEFORE, AFTER)
@@ -70,3 +96,7 @@ run("add", "base", "first")
 
 kill_repeatedly("add", "second", 0, AFTER)
 kill_repeatedly("merge", "late", -300, BEFORE)
+
+run("set", "base", "--max-runs=2")
+run("add", "base", "second")
+kill_set_repeatedly()

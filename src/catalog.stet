@@ -34,6 +34,10 @@ pub data SettingChanges {
 pub SettingChanges is cli.Cli
 
 pub fn Settings.changed_by(self, changes: SettingChanges) -> Settings {
+  claim result.max_runs == (changes.max_runs else @max_runs)
+  claim result.reserve_days == (changes.reserve_days else @reserve_days)
+  claim result.idle_days == (changes.idle_days else @idle_days)
+
   Settings {
     max_runs: changes.max_runs else @max_runs,
     reserve_days: changes.reserve_days else @reserve_days,
@@ -155,6 +159,27 @@ pub spec fn Plan.adds(self, batch: Batch, was: Catalog, now: Catalog) -> Bool {
       now.series.has(name) == (was.series.has(name) or batch.by_series.has(name))
         and (batch.by_series.has(name) or now.history(name) == was.history(name))
     }
+}
+
+// Once this step is written, `now` has the readings of `was` in other cells, and no others.
+pub spec fn Step.moves(self, was: History, now: History) -> Bool {
+  @cells.is_empty()
+    and cells_of(@transfer.source) == was.cells
+    and cells_of(@transfer.target) == now.cells
+    and now.checksum == was.checksum
+}
+
+// Each series keeps its cells and its checksum, or has a step that moves it.
+pub spec fn Plan.only_moves(self, was: Catalog, now: Catalog) -> Bool {
+  (every step in @steps { step.is_balanced() }) and every name: Text {
+    now.history(name) == was.history(name)
+      or any step in @steps { step.moves(was.history(name), now.history(name)) }
+  }
+}
+
+// This is what a plan has to do to be committed.
+pub spec fn Plan.stores(self, batch: Batch, was: Catalog, now: Catalog) -> Bool {
+  @adds(batch, was, now) or batch.by_series.is_empty() and @only_moves(was, now)
 }
 
 // What a merge asks of the catalog. A series that changes at or before its last reading can't be
@@ -806,34 +831,123 @@ fn Series.give_back_if_idle(
   settings: Settings,
   edit space: Space,
 ) -> Int {
+  claim if @is_idle(clock, settings) { not @layout.has_empty_page() } else { self == old self }
+
   if not @is_idle(clock, settings) { return 0 }
   span = @layout.trim() else return 0
   space.give_back(span)
   span.size
 }
 
+// Only where the series is has changed. If it's active, it has as much room as before.
+spec fn Series.is_kept_from(self, was: Series, clock: Moment, settings: Settings) -> Bool {
+  @pace == was.pace
+    and @active_at == was.active_at
+    and (was.is_idle(clock, settings) or @layout.room() == was.layout.room())
+}
+
 // A series that has more runs than the new settings allow is moved to one.
 pub fn Catalog.change_settings(edit self, settings: Settings) -> Plan {
-  var space = Space.around(@runs(), @end), plan = Plan {}, has_reclaimed = false
-  for name in @series.keys() {
-    if @series[name].layout.runs.size <= settings.max_runs { continue }
+  claim @settings == settings and @clock == old @clock and @end >= old @end
+  claim result.only_moves(old self, self)
+  claim every name: Text { @series.has(name) == (old @series).has(name) }
 
-    // An active series takes its reservation along, and an idle one gives it back.
-    plan.reclaimed += @series[name].give_back_if_idle(@clock, settings, edit space)
-    size = @series[name].layout.size()
-    if not has_reclaimed and space.best_fit(size) is none {
-      plan.reclaimed += reclaim(edit @series, @clock, settings, edit space)
-      has_reclaimed = true
+  // It wakes no series, resizes no active one's reservation, and moves none that it needn't.
+  claim every name, was in old @series {
+    @series.get(name) is some(now)
+      and now.is_kept_from(was, @clock, settings)
+      and (was.layout.runs.size > settings.max_runs or now.history() == was.history())
+  }
+
+  claim if every _, was in old @series { was.layout.runs.size <= settings.max_runs } {
+    result.steps.is_empty() and @series == old @series and @end == old @end
+  }
+
+  // The file doesn't grow while an idle series has a page in reserve.
+  claim if @end > old @end { idle_reserve_nothing(@series, @clock, settings) }
+
+  spec saved = self
+  crowded = @series.filter((_, one) => one.layout.runs.size > settings.max_runs)
+  var space = Space.around(@runs(), @end), plan = Plan {}, has_reclaimed = false
+  for name, _ in crowded {
+    invariant @clock == saved.clock and @end == saved.end and space.end >= @end
+    invariant if has_reclaimed {
+      idle_reserve_nothing(@series, @clock, settings)
+    } else {
+      space.end == @end
     }
 
-    span = placing.take_run(size, edit space)
-    transfer = @series[name].layout.relocate(span, count: 0)
-    plan.steps.push(Step { placement: :relocate(span), transfer, cells: [] })
+    invariant every other: Text { @series.has(other) == saved.series.has(other) }
+    invariant every other, was in saved.series {
+      @series.get(other) is some(now)
+        and now.is_kept_from(was, @clock, settings)
+        and if crowded.has(other) and not _rest.has(other) {
+          now.layout.runs.size == 1
+        } else {
+          now.layout.runs.size == was.layout.runs.size and now.history() == was.history()
+        }
+    }
+
+    invariant every step in plan.steps { step.is_balanced() }
+    invariant every other, _ in crowded {
+      _rest.has(other)
+        or any step in plan.steps { step.moves(saved.history(other), @history(other)) }
+    }
+
+    invariant if crowded.is_empty() {
+      plan.steps.is_empty() and identical(self, saved) and space.end == @end
+    }
+
+    plan.reclaimed += @make_room_to_move(name, settings, edit space, edit has_reclaimed)
+    plan.steps.push(@series[name].move_to_one_run(edit space))
   }
 
   @settings = settings
   @end = space.end
   plan
+}
+
+// An idle series gives back its reservation as it moves, and the others do if no gap would hold it.
+// Returns how many cells that freed.
+fn Catalog.make_room_to_move(
+  edit self,
+  name: Str,
+  settings: Settings,
+  edit space: Space,
+  edit has_reclaimed: Bool,
+) -> Int {
+  proved require not has_reclaimed or idle_reserve_nothing(@series, @clock, settings)
+  claim @clock == old @clock and @end == old @end and space.end == old space.end
+  claim every other: Text { @series.has(other) == (old @series).has(other) }
+  claim every other, was in old @series {
+    @series.get(other) is some(now)
+      and now.is_kept_from(was, @clock, settings)
+      and now.layout.runs.size == was.layout.runs.size
+      and now.history() == was.history()
+  }
+
+  claim if has_reclaimed {
+    idle_reserve_nothing(@series, @clock, settings)
+  } else {
+    not old has_reclaimed and space.has_gap_of(@series[name].layout.size())
+  }
+
+  freed = @series[name].give_back_if_idle(@clock, settings, edit space)
+  if has_reclaimed or space.best_fit(@series[name].layout.size()) is not none { return freed }
+  has_reclaimed = true
+  freed + reclaim(edit @series, @clock, settings, edit space)
+}
+
+// The series takes its reservation along.
+fn Series.move_to_one_run(edit self, edit space: Space) -> Step {
+  claim result.moves((old self).history(), @history()) and result.is_balanced()
+  claim @pace == old @pace and @active_at == old @active_at
+  claim @layout.runs.size == 1 and @layout.room() == (old @layout).room()
+  claim space.end >= old space.end
+  claim if (old space).has_gap_of((old @layout).size()) { space.end == old space.end }
+
+  span = placing.take_run(@layout.size(), edit space)
+  Step { placement: :relocate(span), transfer: @layout.relocate(span, count: 0), cells: [] }
 }
 
 fn Catalog.refuse_late(self, batch: Batch) {

@@ -80,7 +80,7 @@ pub fn Layout.count(self) -> Int {
 }
 
 // Returns the size of all of its runs, whether they're filled or not.
-pub fn Layout.size(self) -> Cells { @runs.sum(run => run.size) }
+pub fn Layout.size(self) -> Cells { @count() + @room() }
 
 pub fn Layout.is_shared(self) -> Bool { @runs.last() is some(run) and run.is_slot() }
 
@@ -210,6 +210,10 @@ pub fn Layout.append(edit self, count: Cells, placement: Placement) -> Transfer 
 
 // Gives up all of its runs for this one, which holds its readings and then `count` new ones.
 pub fn Layout.relocate(edit self, span: Span, count: Cells) -> Transfer {
+  claim cells_of(result.source) == (old self).cells() and @cells() == cells_of(result.target)
+  claim @cells().size == (old self).cells().size + count
+  claim @runs == [Run { start: span.start, size: span.size, used: (old self).count() + count }]
+
   source = @used_spans()
   total = @count() + count
   @runs.clear()

@@ -77,6 +77,9 @@ fn read_lines(file: Path?, handle: fn([u8], Int) fails LineError) {
 }
 
 fn set(folder: Path, changes: SettingChanges) {
+  claim if succeeds { store.set(folder, changes) returned _ }
+  claim before io.print_error(_) { store.set(folder, changes) returned _ }
+
   io.print_error(reports.set_summary(store.set(folder, changes)))
 }
 
@@ -152,6 +155,7 @@ fn check(folder: Path) {
 fn run(command: Command) {
   // The other commands only read.
   claim before store.create(_, settings) { command is :init(_, asked) and settings == asked }
+  claim before store.set(_, changes) { command is :set(_, asked) and changes == asked }
   claim before store.add(_, _) { command is :add(_, _) }
   claim before store.merge(_, edits) {
     command is :merge(_, _, options) and edits.may_replace == options.replace

@@ -162,6 +162,16 @@ pub fn Request.place_in_longer_file(self, edit space: Space) -> Placement {
 
 // Takes a run of just this size from the smallest gap that holds it, or else from a longer file.
 pub fn take_run(size: Cells, edit space: Space) -> Span {
+  claim result.size == size
+  claim if (old space).has_gap_of(size) {
+    space.end == old space.end
+  } else {
+    space.end == result.end()
+  }
+
+  claim space.end >= old space.end
+
+  // allow(slow-guard): its check is one lookup in a sorted map
   if space.best_fit(size) is none { space.grow(size) }
   gap = space.best_fit(size) else panic("the file has grown by enough")
   span = Span { start: gap.start, size }

@@ -112,7 +112,7 @@ pub proof fn survives_the_switch(
   before: [u8],
   after: [u8],
 ) {
-  require plan.adds(batch, saved, next)
+  require plan.stores(batch, saved, next)
   require keeps_readings(saved, before, after)
   require every step in plan.steps { pages.is_written(step, before, after) }
   claim has_added(batch, saved, before, next, after)

@@ -224,6 +224,41 @@ pub fn merge(folder: Path, edits: Edits) -> (Merge, Plan) {
 
 // It's committed like a batch with no readings, so the settings switch together with any moves.
 pub fn set(folder: Path, changes: SettingChanges) -> Plan {
+  // By the catalog that's saved, every series reads back as it did.
+  claim before save_catalog(_, next) {
+    last load_catalog returned saved and every before: List<u8> {
+      every after: List<u8> {
+        if io.holds(pages_path(folder).display(), before)
+            and pages.is_left_by_writes(before, after) {
+          every name: Text {
+            stored(next, after, name) == stored(saved, before, name)
+              and is_intact(next, after, name) == is_intact(saved, before, name)
+          }
+        }
+      }
+    }
+  }
+
+  // All of the changes are in one save, and are made to the settings that the store has by then.
+  claim save_catalog.calls.size <= 1
+  claim before save_catalog(_, next) {
+    last load_catalog returned saved and next.settings == saved.settings.changed_by(changes)
+  }
+
+  // It's committed as in `add`: under the lock, after a sync, and sparing the saved readings.
+  claim if succeeds { commit returned _ }
+  claim never uses files except [lock, load_catalog, io.sync, commit]
+  claim before load_catalog(from) { from == folder and lock(folder, shared: false) returned _ }
+  claim before io.sync(_) { lock(folder, shared: false) returned _ }
+  claim before commit(into, saved, next, plan, _, _) {
+    into == folder
+      and io.sync(folder) returned _
+      and (last load_catalog returned loaded and identical(loaded, saved))
+      and any Catalog.change_settings(made, _) returned planned {
+        identical(made, next) and planned == plan
+      }
+  }
+
   _lock = lock(folder, shared: false)
   saved = load_catalog(folder)
   io.sync(folder)
@@ -235,7 +270,7 @@ pub fn set(folder: Path, changes: SettingChanges) -> Plan {
 }
 
 // The plan adds `batch` to `kept`, which is the saved catalog without any series that a merge
-// drops.
+// drops. For `set`, the batch is empty, and the plan only moves series.
 fn commit(
   folder: Path,
   saved: Catalog,
@@ -244,7 +279,7 @@ fn commit(
   batch: ProofOnly<Batch>,
   kept: ProofOnly<Catalog>,
 ) {
-  proved require audit.is_well_formed(saved) and plan.adds(batch, kept, next)
+  proved require audit.is_well_formed(saved) and plan.stores(batch, kept, next)
   proved require every name, one in kept.series { saved.series.get(name) == one }
 
   // This is the first claim of `add`, and the only use of `batch` and `kept`.

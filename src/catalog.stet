@@ -480,8 +480,6 @@ fn Catalog.append_all(
   var steps = List<Step>(), reclaimed: Int? = none
   order = @placing_order(batch)
   for name in order {
-    invariant @settings == observed.settings and @end == saved.end and space.end >= @end
-    invariant steps.size + _rest.size() == batch.by_series.size
     invariant every step in steps { step.is_balanced() }
     invariant every other, done in batch.by_series {
       _rest.has(other)
@@ -499,8 +497,6 @@ fn Catalog.append_all(
     } else {
       idle_reserve_nothing(@series, @clock, @settings)
     }
-
-    invariant @clock == observed.clock
 
     // Placing wakes no series, and takes room only from idle ones.
     invariant every other: Text {

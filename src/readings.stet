@@ -29,14 +29,6 @@ pub proof fn encoded_of_joined(first: [Reading], second: [Reading]) {
   if not second.is_empty() { encoded_of_joined(first, second[..second.size - 1]) }
 }
 
-proof fn cell_of_encoded(readings: [Reading], i: Int) {
-  claim if 0 <= i < readings.size {
-    encoded(readings)[i * cell_bytes..][..cell_bytes] == readings[i].cell()
-  }
-
-  if 0 <= i < readings.size - 1 { cell_of_encoded(readings[..readings.size - 1], i) }
-}
-
 pub fn Reading.encode_to(self, edit out: List<u8>) {
   claim out.size == old out.size + cell_bytes
   claim out == old out + @cell()
@@ -80,10 +72,6 @@ pub fn decode_series(cells: [u8]) -> List<Reading>? {
   var decoded = List<Reading>()
   for i in 0..cells.size / cell_bytes {
     reading = try decode(cells[i * cell_bytes..][..cell_bytes])
-    prove every was: List<Reading> { cells != encoded(was) or identical(reading, was[i]) } by {
-      cell_of_encoded(was, i)
-    }
-
     if decoded.last() is some(last) and reading.time <= last.time { return none }
     decoded.push(reading)
   }

@@ -24,6 +24,7 @@ Build it with `stet build -o tmp/histories`, and put that on your PATH.
 | Command | What it does |
 |-|-|
 | `init STORE` | Makes a store in a folder. It takes `--max-runs` (4), `--reserve-days` (180) and `--idle-days` (30). |
+| `set STORE` | Changes the settings that it's given, and keeps the others. It takes the options of `init`, and needs at least one. |
 | `add STORE [FILE]` | Adds lines of `SERIES TIME VALUE` from the file or standard input, all or none. Times are RFC 3339, and have to rise within a series. |
 | `merge STORE [FILE]` | Takes the same lines in any order of time, all or none, and skips those that are stored already. With `--replace` it also corrects and withdraws readings. |
 | `read STORE SERIES` | Prints a series, and then on standard error how many jumps that took. A series in one run takes none. |
@@ -66,6 +67,21 @@ The value `-` withdraws a reading, and a series that's left with none is gone. T
 that disagree are refused, even with `--replace`. So is a line at or before the last reading of a
 damaged series, with exit 4.
 
+### Changing the settings
+A cow is dry for 60 days, so by default she goes idle before every calving. This keeps her active,
+and reserves room for a year:
+
+    $ histories set barn --idle-days 75 --reserve-days 365
+    saved the settings
+    $ histories stats barn | head -3
+    max-runs 4
+    reserve-days 365
+    idle-days 75
+
+The new settings apply at once, but reservations that are already made keep their size. If you lower
+`--max-runs`, each series that has more runs than that is copied to one. The file may have to grow to
+hold the copies, and never shrinks, though later batches use the room that they left.
+
 ## How it works
 A page is 4,096 bytes, or 256 readings. A new series gets a slot of 32 readings on a shared page,
 and moves to a run of its own when that's full. A run has room for `--reserve-days` more at the
@@ -84,12 +100,15 @@ checked and written whole to a new place, and its old room is free from the next
 The folder has two files: `pages` holds the readings, and `catalog` says where they are. A batch
 writes only where the saved catalog has no reading, syncs, and then replaces the catalog by a
 rename. So a kill leaves nothing to recover. This assumes that a power cut doesn't garble bytes
-that a write wasn't changing. If a disk does that, the series' checksum reports it.
+that a write wasn't changing. If a disk does that, the series' checksum reports it. The settings are
+in the catalog, and `set` saves them and its moves by the same steps.
 
 With 5,000 cows milked for six years (33 million readings), the file was 1.1 times the size of its
 readings, a day's batch took 0.2 s and a cow's history read in 10 ms. Each command loads the whole
 catalog, which is about 120 bytes for each series, and each batch rewrites it. A batch, or a series
-that's being read, is held in memory at about 32 bytes for each reading.
+that's being read, is held in memory at about 32 bytes for each reading. Lowering that store's
+`--max-runs` from 3 to 1 moved 7,974 series in 0.8 s and 14 MB of memory, and took the file from 594
+to 966 MB.
 
 With 1,000 cows on two robots for three years (3.3 million readings in 2,192 merges), the file was
 101 MB, or 1.9 times the size of its readings. In the last month, a day's first export took 0.01 s
@@ -100,8 +119,8 @@ rewrites.
 
 ## What's proved, checked and tested
 **Proved**
-- Wherever `add` or `merge` is killed, it hasn't written over or cut off a byte of a stored reading,
-  so the old catalog reads every series as it did.
+- Wherever `add`, `merge` or `set` is killed, it hasn't written over or cut off a byte of a stored
+  reading, so the old catalog reads every series as it did.
 - By the catalog that `add` saves, every series has its old readings and then its new ones, in order,
   whether or not it moved. A series matches its checksum afterward exactly if it did before.
 - By the catalog that `merge` saves, every series is in order and has exactly the readings that the
@@ -110,9 +129,17 @@ rewrites.
   neither appended to nor rewritten.
 - `merge` reads no series to compare that its lines don't name, and rewrites only intact ones. A
   damaged series is still damaged afterward.
-- A batch takes the lock and syncs the store's folder before it writes. It saves the new catalog only
-  after every write and then a sync of the pages have succeeded, and reports success only after that.
-  A saved catalog loads again unchanged. Only `init`, `add` and `merge` change a store's files.
+- By the catalog that `set` saves, every series has just the readings that it had, whether or not it
+  moved, and matches its checksum exactly if it did before. That one catalog has all of the given
+  settings, and the others as they were loaded under the lock.
+- `set` leaves the clock alone, and when each series was last active. It moves no series that's within
+  the new `--max-runs`, and if all are, it changes nothing but the settings. A series that's active by
+  the new settings keeps as much room as it had. If the file grows, no idle series is left with an
+  empty page.
+- A batch or a `set` takes the lock and syncs the store's folder before it writes. It saves the new
+  catalog only after every write and then a sync of the pages have succeeded, and reports success only
+  after that. A saved catalog loads again unchanged. Only `init`, `set`, `add` and `merge` change a
+  store's files.
 - `add` refuses a batch as late exactly when one of its readings isn't after its series' last.
 - A read fetches the series' readings in order, and reports the number of jumps that it made. It
   refuses a series whose bytes and file are intact only if the disk fails. A reading's 16 bytes decode
@@ -145,13 +172,13 @@ rewrites.
 - They show that the lock is taken. That it's held to the end, keeps others out, and comes to a batch
   while readers keep arriving, is only tested.
 - They cover the calls that return, and don't rule out a panic. The checks below stop a bad plan with
-  one, so that a valid batch gets through them is only tested.
+  one, so that a valid batch or `set` gets through them is only tested.
 
 **Checked on every call**
-- Before a batch is written: none of its readings or copies lands on a stored reading or on another
-  of its writes. In every catalog that's loaded or saved, each run is inside the file and no cell is in
-  two runs. It's proved that these checks are made and miss nothing. The allocator isn't proved to
-  pass them, and the first three items above rely on them.
+- Before a batch or a `set` is written: none of its readings or copies lands on a stored reading or on
+  another of its writes. In every catalog that's loaded or saved, each run is inside the file and no
+  cell is in two runs. It's proved that these checks are made and miss nothing. The allocator isn't
+  proved to pass them, and what's proved above about keeping readings relies on them.
 - Before pages are given back: they aren't free already, and no gap ends just in front of them.
 - Before a series is printed: it matches its checksum. The catalog has a checksum too. It's proved
   that neither check is skipped, but a CRC-32 misses about one random change in four billion.
@@ -169,3 +196,5 @@ rewrites.
   merge is sent again, without its skipped lines, and by `add` where that accepts the batch.
 - That a merge takes back the old reservation of an idle series that it moves or empties, before the
   file grows.
+- That `set` uses a gap, or pages that were taken back, in place of a longer file, and which command
+  lines it refuses.

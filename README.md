@@ -118,61 +118,66 @@ million lines took 3 s, and about 90 bytes of memory for each. It also holds eve
 rewrites.
 
 ## What's proved, checked and tested
-**Proved**
+**Proved, of keeping readings**
 - Wherever `add`, `merge` or `set` is killed, it hasn't written over or cut off a byte of a stored
   reading, so the old catalog reads every series as it did.
-- By the catalog that `add` saves, every series has its old readings and then its new ones, in order,
-  whether or not it moved. A series matches its checksum afterward exactly if it did before.
-- By the catalog that `merge` saves, every series is in order and has exactly the readings that the
-  lines give, and its old ones that they don't mention. Without `--replace` it has all of its old
-  ones. Once lines are merged they agree with the store, and a series whose lines all agree is
-  neither appended to nor rewritten.
-- `merge` reads no series to compare that its lines don't name, and rewrites only intact ones. A
-  damaged series is still damaged afterward.
-- By the catalog that `set` saves, every series has just the readings that it had, whether or not it
-  moved, and matches its checksum exactly if it did before. That one catalog has all of the given
-  settings, and the others as they were loaded under the lock.
-- `set` leaves the clock alone, and when each series was last active. It moves no series that's within
-  the new `--max-runs`, and if all are, it changes nothing but the settings. A series that's active by
-  the new settings keeps as much room as it had. If the file grows, no idle series is left with an
-  empty page.
-- A batch or a `set` takes the lock and syncs the store's folder before it writes. It saves the new
-  catalog only after every write and then a sync of the pages have succeeded, and reports success only
-  after that. A saved catalog loads again unchanged. Only `init`, `set`, `add` and `merge` change a
-  store's files.
-- `add` refuses a batch as late exactly when one of its readings isn't after its series' last.
-- A read fetches the series' readings in order, and reports the number of jumps that it made. It
-  refuses a series whose bytes and file are intact only if the disk fails. A reading's 16 bytes decode
-  to the same time and value.
-- Once the store is open, `check` tries every series, whatever the disk refuses. Unless its output is
-  lost, it prints the name of each that it didn't read back intact and no other, in order. It succeeds
-  only if there are none.
+- Each of them takes the lock and syncs the store's folder before it writes. It saves the new catalog
+  only once all of its pages are written and synced, and says that it's done only after that. A saved
+  catalog loads again unchanged. Only those three and `init` change a store's files.
+- After `add`, every series has its old readings and then its new ones, in order, whether or not it
+  moved. A batch is refused as late exactly when one of its readings isn't after its series' last.
+- After `merge`, every series is in order, and has exactly the readings that the lines give and its
+  old ones that they don't mention. Without `--replace` it has all of its old ones. If the same lines
+  are merged again, no series is appended to or rewritten.
+- `merge` compares only the series that its lines name, and rewrites only intact ones.
+- After `set`, every series has just the readings that it had, whether or not it moved.
+- After any of the three, an intact series is still intact, and a damaged one is still damaged.
 - A line that reaches the parser without a newline adds nothing to the batch.
-- No series has more runs than the store allows, and `init` saves the settings that it was given.
-- If a batch makes the file longer, no idle series is left with an empty page. The file then ends with
-  a series of that batch, and no stretch of the old file that's still unused, counting the pages
-  taken back, would have held that series' new run with half its spare room. Pages that the batch's
-  own series had don't count as unused there. Each time that the file grows, the allocator has no
-  slot, extension or gap that suits, and all of the new pages go to the series that needed them, or
-  become the shared page for its slot.
+
+**Proved, of reading**
+- A read fetches the series' readings in order, and counts the jumps that it made. It refuses a series
+  whose bytes and file are intact only if the disk fails. A reading's 16 bytes decode to the time and
+  value that were stored.
+- Once the store is open, `check` tries every series, whatever the disk refuses. Unless its output is
+  lost, it prints the name of each that it didn't read back intact and no other, in order. It finds
+  the store intact only if there are none.
+
+**Proved, of settings and room**
+- `init` saves the settings that it's given. `set` saves all of those that it's given in one step, and
+  keeps the others.
+- No series has more runs than the store allows.
+- `set` changes neither the clock nor when each series was last active. It moves only the series that
+  have more runs than the new `--max-runs`, and if there are none, it changes nothing but the
+  settings. A series that's active by the new settings keeps as much room as it had.
+- If `add`, `merge` or `set` makes the file longer, no idle series is left with an empty page.
+- `add` and `merge` make the file longer only for a series that no free slot, extension or gap suits.
+  A gap suits if it holds the series' new run with half of its spare room. Pages that were taken back
+  count as gaps, but not pages that the batch's own series had. All of the new pages go to the series
+  that needed them, or become the shared page for its slot.
 - After `add`, a series is idle just as NOTES.md says, and one that's neither idle nor in the batch
   has lost no room. After `merge`, the clock is at the newest reading, and no series was last active
   later than that.
 
 **Where the proofs stop**
 - They assume that the file holds what was written to it and nothing else changes it, that a sync
-  makes writes durable, and that `io.save` replaces the catalog whole. They put the calls in a safe
-  order, but have no model of a power cut.
+  makes writes durable, and that the catalog is replaced whole. They put the calls in a safe order,
+  but have no model of a power cut.
+- They assume that `STORE` is the same folder from a command's start to its end, and nothing checks
+  that. Replacing the folder, or a link to it, while a command writes can lose readings (REVIEWS.md).
+- They cover what each command does once it's started. That a command line starts the right command
+  on the right store is only tested. So is every exit code, even that a failure doesn't exit with 0.
 - Those about readings start from the parsed batch and end at the bytes that are read. Splitting the
   input into lines, parsing them, refusing a cut-off batch or an invisible character, and printing
-  readings and counts, are only tested. So is whether `check` exits with 3 or 4.
+  readings and counts, are only tested.
 - Those about what a merge stores are for a series that was in order, and ended at the time that the
-  catalog gave, and for values that aren't NaN. They say nothing of a merge that's refused, so that
-  it's refused only for a reason, and which reason comes first, is only tested.
+  catalog gave, and for values that aren't NaN. That a merge is refused only for a reason, and which
+  reason comes first, is only tested.
+- Those about room don't limit the size of the file, since how much a series reserves is only tested.
 - They show that the lock is taken. That it's held to the end, keeps others out, and comes to a batch
-  while readers keep arriving, is only tested.
-- They cover the calls that return, and don't rule out a panic. The checks below stop a bad plan with
-  one, so that a valid batch or `set` gets through them is only tested.
+  while readers keep arriving, is only tested. Commands that are waiting for it may run in any order
+  (REVIEWS.md).
+- They don't rule out a panic. The checks below stop a bad plan with one, so it's only tested that a
+  valid batch or `set` gets through them.
 
 **Checked on every call**
 - Before a batch or a `set` is written: none of its readings or copies lands on a stored reading or on
@@ -188,9 +193,8 @@ rewrites.
 **Only tested**
 - What a store holds after a kill, a power cut or a disk error at each file operation of each kind of
   placement, on a simulated disk. Real kills are tried too.
-- The size of reservations, which gap is chosen, that a series stays put while its readings fit, that
-  a shared page's free slots are all found, the text of `list` and `stats`, and commands that run at
-  the same time.
+- Which gap is chosen, that a series stays put while its readings fit, that a shared page's free slots
+  are all found, the text of `list` and `stats`, and commands that run at the same time.
 - Drawn merges are compared with a plain model: their counts, their conflicts, lines that repeat each
   other, and which series they wake. The store's files have to be the same, byte for byte, after a
   merge is sent again, without its skipped lines, and by `add` where that accepts the batch.

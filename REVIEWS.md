@@ -74,3 +74,83 @@ Each of these was tried. They look deliberate, but could hurt a user.
 - A million series, 3 million readings merged in reverse, and a name of 50 MB. No command took 4 s.
 
 Real power cuts, and a machine whose clock is wrong, weren't tried.
+
+## 2027-01-09: a second review, at ce37c2c
+This one looked where the first didn't: at how input arrives, at paths, backups and the machine's
+clock, and at stores from earlier versions. The code hasn't changed, so the two bugs above still stand.
+
+### Bugs, worst first
+
+**1. If an export is overwritten while `add` or `merge` reads it, parts of both versions are stored,
+with a reading that neither has, and the command reports success.** That could be a robot that writes
+each export to the same name. Here `strace` only stands in for a slow disk.
+
+    milk() { for i in $(seq 1000 1299); do echo "cow-$i $1T06:00:00Z $2"; done; }
+    histories init barn; milk 2026-01-01 11.25 > export; milk 2026-01-02 29.75 > next
+    strace -f -o /dev/null -P "$PWD/export" -e inject=pread64:delay_exit=1000000:when=1 \
+      histories add barn export &
+    sleep 0.5; cp next export; wait
+    histories read barn cow-1113
+
+- Right: one of the two exports is stored whole, or the command fails and stores nothing. Rule 2 in
+  NOTES.md says that a batch is stored whole or not at all, and rule 8 that wherever the input is cut
+  off, an unfinished line isn't acted on. The cow gave 11.25 on January 1, and 29.75 on January 2.
+- Seen: "added 300 readings to 300 series", and exit 0. Her one reading is
+  `2026-01-01T06:00:00Z 29.75`, the first export's time with the second's value. The 113 cows before
+  her have only January 1, and the 186 after her only January 2. Merging the true January 1 export is
+  then refused as a conflict.
+- `merge barn export` and `add barn < export` do the same. If January 1 was stored already,
+  `merge --replace` overwrites her correct 11.25 with 29.75.
+- It needs no `strace`, though the window is short. With exports of 15,000 lines, and `cp` and `add`
+  started together, 33 of 1,000 tries stored a mixture and exited with 0. Most others failed safely.
+- Replacing the export with `mv` is safe.
+
+**2. A store's path is refused if it ends in `/.`.** This is minor, and nothing is lost. A script gets
+such a path from `"$PWD/$dir"` when `dir` is `.`.
+
+    histories init barn; histories check barn/.
+
+- Right: "every series is intact". It's the store's folder, and `.` and `barn/./` both work.
+- Seen: exit 3, with "(an invalid path, such as one with a name that's empty, . or .., or contains a
+  slash)". `list` and `add` do the same. `init new/.` fails too, but leaves an empty folder `new`.
+
+### For the owner to decide
+Each of these was tried. They look deliberate or aren't promised, but could hurt a user.
+- **A reading that was stored while the machine's clock was ahead can't be withdrawn.** With the clock
+  a year fast, `add` stored bella's reading of 2028-01-09. With the clock right again, withdrawing it
+  by `merge --replace` is refused as "more than a day in the future". Until that date, `add` refuses
+  every batch with a true reading for her, and the store's clock stays in 2028, which made the other
+  cow idle. `merge` still takes her readings. The merge ticket asked for the same checks as `add`, but
+  also for a way to mend a mistyped year.
+- **README.md doesn't say how to back up a store, and two usual ways are unsafe.**
+  - A snapshot by hard links (`cp -al barn bak`) shares `pages`. One correction and one new cow in
+    `barn` damaged the snapshot. Worse, after 20 cows were added to `barn`, `set bak --idle-days 75`
+    exited with 0 and destroyed 14 of them in `barn`.
+  - Copying the two files while batches run can give a damaged copy, whichever is copied first.
+    `flock -s barn cp -r barn bak` held a batch off, and gave a good one.
+- A series that an early version stored under a name with an invisible character can never be removed,
+  since the lines that would withdraw its readings are refused too.
+- If a merge that appended to a damaged series is sent again, it exits with 4. NOTES.md says to send a
+  killed merge again, and that it's skipped if it's there already.
+- A leap second is stored as the next second, so a batch with both `2016-12-31T23:59:60Z` and
+  `2017-01-01T00:00:00Z` for one series is refused by `add`.
+- README.md gives about 90 bytes of memory for each line of a merge. With one line for each of 2
+  million series it was about 900, or 1.8 GB.
+
+### Tried, with no bug found
+- `init`, `add` and `merge` with a real kill, an I/O error, a full disk or an interruption at each
+  system call on a file, 1,208 runs in all. The store was always all old or all new, sending the
+  command again gave the right store, and no temporary file stayed behind.
+- Input from a named pipe with a late writer, a non-blocking pipe, a terminal, and a file whose first
+  line was already read. A reset socket, a hangup, a read error and five signals never passed for the
+  end of the input. Waits of 70 s for the input, the lock and a sync all ended well.
+- 300,000 drawn times and values against Python, with years from 1 to 2025, any offset, and values
+  halfway between two floats. What `read` printed merged back with every line skipped.
+- Stores written by the builds at c46df7f and a79fa50, and then carried on with `add`, `merge` and `set`.
+- Four to seven years of daily merges, with late readings or with old ones withdrawn. The file ended
+  at 1.2 to 3.3 times the size of its readings. A million times that differ by a power of two merged in
+  under half a second.
+- Series named like options, a path that isn't UTF-8, and the files' owner and mode after a `set`.
+  Links from inside the store to files outside it are refused with exit 3.
+
+Real power cuts, network disks and a second user weren't tried.

@@ -1,9 +1,7 @@
 # Notes
 
 ## Open questions
-- What should `set` do when `--max-runs` is lowered below the runs that a series already has? Rule 3
-  has to hold at once, so `set` moves each such series to one run. That can make the file longer for
-  good, by up to the room that those series have. The other choice is to refuse the setting.
+None.
 
 ## Rules that must always hold
 1. A series reads back complete and in order, whenever a move was killed.
@@ -76,6 +74,7 @@
 - Idleness goes by the current `--idle-days`, from when a series was last active. So raising it can
   make an idle series active again, though room that was taken back isn't returned. `set` isn't
   activity, and doesn't move the clock.
+- A lower `--max-runs` moves each series that's over it to one run, even if the file has to grow.
 - A new `--reserve-days` doesn't resize the reservations that are already made. A series that `set`
   moves takes its whole reservation along, so only a gap that holds all of it suits. But if it's idle
   by the new settings, it gives its reservation back as it moves.
@@ -83,8 +82,8 @@
 - If `set` is killed, or says that the settings may or may not be changed, run it again.
 - If `add` or `merge` is killed, or says that the batch may or may not be stored, send it again
   before any later one. If it's there already, `add` refuses it and `merge` skips it.
-- A batch or a `set` waits for the commands that are reading when it arrives, and later ones wait for
-  it.
+- Commands that are waiting together may run in any order. They act one at a time, and each sees all
+  that was acknowledged before it started. Arriving readers can't hold off a batch or a `set` for ever.
 - A damaged series can't be read, but still takes readings after its last, and the others aren't
   affected. A merge with any line at or before that reading is refused, so it can't mend the series.
 - If the file of pages has been cut short, no batch is stored and no setting is changed. If it's

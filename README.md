@@ -174,8 +174,7 @@ rewrites.
   reason comes first, is only tested.
 - Those about room don't limit the size of the file, since how much a series reserves is only tested.
 - They show that the lock is taken. That it's held to the end, keeps others out, and comes to a batch
-  while readers keep arriving, is only tested. Commands that are waiting for it may run in any order
-  (REVIEWS.md).
+  while readers keep arriving, is only tested. Commands that are waiting for it may run in any order.
 - They don't rule out a panic. The checks below stop a bad plan with one, so it's only tested that a
   valid batch or `set` gets through them.
 

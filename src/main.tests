@@ -139,6 +139,20 @@ test "a wrong command line, store or file has its own exit code" with scenarios 
   })
 }
 
+test "every command treats a path that ends in /. as the folder itself" with scenarios {
+  path = each("db/.", "./db/./.", "db/./", "db//.", "/here/db/.")
+  scenarios.run(main, autostart: false, () => {
+    for command in ["init db", "init db"] + store_commands {
+      input = lines("a", 0, 2)
+      expect run_command(command.replace(" db", " {path}"), input: input)
+        == run_command(command.replace(" db", " twin"), input: input)
+      expect store_files("db") == store_files("twin")
+    }
+
+    expect succeed("read {path} a").stdout == history("a", 2)
+  })
+}
+
 test "a damaged series is never printed, even after a move, and the others still read"
     with scenarios {
   with_store("", () => {

@@ -1,5 +1,7 @@
+import io
+import sim
 import time
-import server/scenarios { CommandResult, read_file_bytes, run_command, write_file }
+import server/scenarios { CommandResult, main_host, read_file_bytes, run_command, write_file }
 import ./main
 
 // A series' readings are numbered from 0, and there are three a day. Each value is unique to its
@@ -61,4 +63,17 @@ pub fn run_failing(arguments: Str, calls: [Text]) -> CommandResult {
   if calls.is_empty() { return run_command(arguments) }
   faults = calls.map(call => "error({call}, failed(other))").join(", ")
   simulate(replay: faults, () => run_command(arguments))
+}
+
+// Does something to the machine's files, as another program would.
+pub fn on_disk(change: fn() fails io.Error) {
+  main_host().run_function(() => change() catch error { panic("{error}") })
+}
+
+// Runs a command, and has another program act just before its nth file operation. Returns none if
+// it ends before that.
+pub fn run_disturbed(arguments: Str, n: Int, disturb: concurrent fn()) -> CommandResult? {
+  (outcome, disturbed) =
+    sim.pause_at_file_operation(n, 1m, () => run_command(arguments), _ => disturb())
+  if disturbed is none { none } else { outcome }
 }

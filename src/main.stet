@@ -1,5 +1,6 @@
 // histories COMMAND STORE ...
 import cli
+import file_details
 import io
 import system
 import time
@@ -153,6 +154,31 @@ fn check(folder: Path) {
 }
 
 fn run(command: Command) {
+  // A path may come to lead to another store at any moment. So a command opens one folder, and
+  // reaches a store's files only through that. `open_or_create` counts as an `open_to_edit`.
+  claim io.Folder.open_to_edit.calls.size + io.Folder.open_to_read.calls.size <= 1
+  claim never uses files except [
+    read_lines,
+    io.Folder.open_or_create,
+    io.Folder.open_to_edit,
+    io.Folder.open_to_read,
+    io.Folder.exists,
+    io.Folder.stat,
+    io.Folder.read,
+    io.Folder.save,
+    io.Folder.sync,
+    io.Folder.lock,
+    io.Folder.open,
+    io.Folder.open_to_write,
+    io.File.lock,
+    io.File.size,
+    io.File.read_exact,
+    io.File.write_at,
+    io.File.resize,
+    io.File.sync,
+    file_details.metadata_of,
+  ]
+
   // The other commands only read.
   claim before store.create(_, settings) { command is :init(_, asked) and settings == asked }
   claim before store.set(_, changes) { command is :set(_, asked) and changes == asked }

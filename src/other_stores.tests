@@ -1,6 +1,7 @@
 // A command never harms another store. These tests run the real main, on a simulated machine.
+import file_details
 import io
-import server/scenarios { run_command, write_file }
+import server/scenarios { read_file_bytes, run_command, write_file }
 import ./helpers { add_lines, history, lines, on_disk, run_disturbed, succeed, with_store }
 
 test "a store that's restored during a batch keeps its readings" with scenarios {
@@ -18,5 +19,89 @@ test "a store that's restored during a batch keeps its readings" with scenarios 
     expect added.exit_code == 0
     expect run_command("read old bella").stdout == history("bella", 2)
       or run_command("read db bella").stdout == lines("bella", 1, 2).replace("bella ", "")
+  })
+}
+
+data Files { catalog: List<u8>?, pages: List<u8>? }
+
+fn files_in(folder: Str) -> Files {
+  Files { catalog: read_file_bytes("{folder}/catalog"), pages: read_file_bytes("{folder}/pages") }
+}
+
+// Makes a folder with just these files, in place of any that has its name.
+fn lay_out(folder: Str, files: Files) {
+  on_disk(() => {
+    io.remove_tree("./{folder}")
+    io.make_folders("./{folder}")
+  })
+
+  if files.catalog is some(catalog) { write_file("{folder}/catalog", catalog) }
+  if files.pages is some(pages) { write_file("{folder}/pages", pages) }
+}
+
+// Returns a store in which `a` has two runs, and another series lies between them.
+fn store_with(other: Str, count: Int) -> Files {
+  _ = succeed("init {other} --reserve-days 1")
+  _ = succeed("add {other}", lines("a", 0, 250) + lines(other, 0, count))
+  _ = succeed("add {other}", lines("a", 250, 260 + count))
+  files_in(other)
+}
+
+// Each of these writes to the pages of such a store.
+const writers: List<Text> = ["add db late", "merge db early", "set db --max-runs 1"]
+
+fn write_exports() {
+  write_file("late", lines("a", 600, 610))
+  write_file("early", lines("a", -2, 0))
+}
+
+// The ways in which `db` may come to mean the store `new`. Its first store is left in `old`, or
+// removed.
+type Restore = moves | switches_link | removes
+
+fn Restore.prepare(self, first: Files, second: Files) {
+  on_disk(() => for name in ["db", "old"] { io.remove_tree("./{name}") })
+  lay_out(if self == :switches_link { "old" } else { "db" }, first)
+  lay_out("new", second)
+  if self == :switches_link { on_disk(() => file_details.make_symlink("old", "db")) }
+}
+
+fn Restore.carry_out(self) {
+  on_disk(() => if self == :switches_link {
+    io.remove("db")
+    file_details.make_symlink("new", "db")
+  } else {
+    io.rename("db", "old")
+    io.rename("new", "db")
+    if self == :removes { io.remove_tree("old") }
+  })
+}
+
+test "wherever its store is replaced, a command does its whole job on one and spares the other"
+    with scenarios {
+  restore = each(Restore.all)
+  command = each(writers + ["init db", "read db a", "list db", "stats db", "check db"])
+  with_store("", () => {
+    write_exports()
+    nothing = Files { catalog: none, pages: none }
+    first = if command == "init db" { nothing } else { store_with("b", 1) }
+    second = store_with("c", 300)
+    lay_out("db", first)
+    (on_first, first_after) = (run_command(command), files_in("db"))
+    lay_out("db", second)
+    (on_second, second_after) = (run_command(command), files_in("db"))
+
+    is_gone = restore == :removes
+    for n in 1..1000 {
+      restore.prepare(first, second)
+      outcome = run_disturbed(command, n, () => restore.carry_out()) else return
+      found =
+        (outcome, files_in("old"), files_in(if restore == :switches_link { "new" } else { "db" }))
+      expect found == (on_first, if is_gone { nothing } else { first_after }, second)
+        or found == (on_second, if is_gone { nothing } else { first }, second_after)
+        or (is_gone and outcome.exit_code == 3 and found.2 == second)
+    }
+
+    panic("the command never ended")
   })
 }

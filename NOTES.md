@@ -1,7 +1,9 @@
 # Notes
 
 ## Open questions
-None.
+- May `pages` or `catalog` be a symbolic link to another file inside the store's folder? That file
+  could be another store's (rule 17), so every command refuses it with 3, as it does a link that leads
+  out. No command makes one. The store's own path may be a link.
 
 ## Rules that must always hold
 1. A series reads back complete and in order, whenever a move was killed.
@@ -24,6 +26,7 @@ None.
 15. Wherever `set` is killed, the store has all of the old settings or all of the new. Once it has
     succeeded, a power cut doesn't undo it.
 16. When `set` and a batch run at the same time, neither one's work is lost.
+17. A command never harms another store, even one that's moved into its store's place.
 
 ## Other rules
 - A reading is a time and one number, so a cow's yield and her temperature are two series.
@@ -84,6 +87,10 @@ None.
   before any later one. If it's there already, `add` refuses it and `merge` skips it.
 - Commands that are waiting together may run in any order. They act one at a time, and each sees all
   that was acknowledged before it started. Arriving readers can't hold off a batch or a `set` for ever.
+- A command stays with the folder that `STORE` led to when it opened the store, even if that's moved.
+  `add` and `merge` open it once they've read their input. If the folder is removed before the command
+  is done with it, it exits with 3.
+- `barn/.` is the same store as `barn`.
 - A damaged series can't be read, but still takes readings after its last, and the others aren't
   affected. A merge with any line at or before that reading is refused, so it can't mend the series.
 - If the file of pages has been cut short, no batch is stored and no setting is changed. If it's

@@ -132,6 +132,7 @@ rewrites.
 - `merge` compares only the series that its lines name, and rewrites only intact ones.
 - After `set`, every series has just the readings that it had, whether or not it moved.
 - After any of the three, an intact series is still intact, and a damaged one is still damaged.
+- A command opens at most one folder, and reaches a store's files only through that, never by a path.
 - A line that reaches the parser without a newline adds nothing to the batch.
 
 **Proved, of reading**
@@ -162,8 +163,6 @@ rewrites.
 - They assume that the file holds what was written to it and nothing else changes it, that a sync
   makes writes durable, and that the catalog is replaced whole. They put the calls in a safe order,
   but have no model of a power cut.
-- They assume that `STORE` is the same folder from a command's start to its end, and nothing checks
-  that. Replacing the folder, or a link to it, while a command writes can lose readings (REVIEWS.md).
 - They cover what each command does once it's started. That a command line starts the right command
   on the right store is only tested. So is every exit code, even that a failure doesn't exit with 0.
 - Those about readings start from the parsed batch and end at the bytes that are read. Splitting the
@@ -192,6 +191,8 @@ rewrites.
 **Only tested**
 - What a store holds after a kill, a power cut or a disk error at each file operation of each kind of
   placement, on a simulated disk. Real kills are tried too.
+- What each command does to both stores when its own is moved, relinked or removed before any of its
+  file operations.
 - Which gap is chosen, that a series stays put while its readings fit, that a shared page's free slots
   are all found, the text of `list` and `stats`, and commands that run at the same time.
 - Drawn merges are compared with a plain model: their counts, their conflicts, lines that repeat each

@@ -1,6 +1,7 @@
 import io
 import random
 import system { FakeDisk }
+import ./helpers { db }
 import ./audit
 import ./layout { Span, page_cells }
 import ./readings { Reading, cell_bytes }
@@ -261,12 +262,12 @@ test "a saved catalog in which a run has two owners is damaged, though its check
     with Fs, Disk, FileInfo, FileControl = FakeDisk.new() {
   sound = farm_with_reservation().catalog
   write_store(sound)
-  expect store.open("db").catalog.series.has("a")
+  expect store.open(db()).catalog.series.has("a")
 
   one = sound.series["a"]
   write_store(Catalog { ..sound, series: Map.of_pairs([("a", one), ("b", one)]) })
-  expect store.open("db") fails StoreError.damaged_catalog
-  expect store.add("db", Batch.new()) fails StoreError.damaged_catalog
+  expect store.open(db()) fails StoreError.damaged_catalog
+  expect store.add(db(), Batch.new()) fails StoreError.damaged_catalog
 }
 
 // Returns a batch in which each series has six readings a day, from the epoch on.

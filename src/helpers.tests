@@ -44,6 +44,9 @@ pub fn with_store(options: Str, scene: fn()) {
   })
 }
 
+// The folder of the store that most tests use, for those that call its functions directly.
+pub fn db() -> io.Folder { io.Folder.open_or_create("db") }
+
 pub fn contents_of(path: Str) -> List<u8> { read_file_bytes(path) else panic("{path} exists") }
 
 pub fn flip_bit(path: Str, at: Int) {

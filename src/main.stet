@@ -41,6 +41,8 @@ claim never uses files except [
   store.add,
   store.merge,
   store.lock,
+  store.open_folder,
+  io.Folder.open_or_create,
 ]
 
 const cut_short_message = "the file of pages has been cut short"
@@ -77,36 +79,43 @@ fn read_lines(file: Path?, handle: fn([u8], Int) fails LineError) {
   }
 }
 
-fn set(folder: Path, changes: SettingChanges) {
+fn set(folder: io.Folder, changes: SettingChanges) {
   claim if succeeds { store.set(folder, changes) returned _ }
   claim before io.print_error(_) { store.set(folder, changes) returned _ }
 
   io.print_error(reports.set_summary(store.set(folder, changes)))
 }
 
+spec fn was_opened_at(folder: io.Folder, path: Path) -> Bool {
+  any store.open_folder(at, _) returned opened { at == path and identical(opened, folder) }
+}
+
 fn add(folder: Path, file: Path?) {
   // A batch is acknowledged only once it's stored.
-  claim if succeeds { store.add(folder) returned _ }
-  claim before io.print_error(_) { store.add(folder) returned _ }
+  claim if succeeds { store.add returned _ }
+  claim before io.print_error(_) { store.add returned _ }
+  claim before store.add(into, _) { was_opened_at(into, folder) }
 
   // This comes first, so that slow input doesn't hold the lock.
   var batch = Batch.new()
   read_lines(file, (line, _) => batch.add_line(line, Clock.now()))
-  io.print_error(reports.batch_summary(store.add(folder, batch)))
+  plan = store.add(store.open_folder(folder, to_edit: true), batch)
+  io.print_error(reports.batch_summary(plan))
 }
 
 fn merge(folder: Path, file: Path?, may_replace: Bool) {
-  claim if succeeds { store.merge(folder) returned _ }
-  claim before io.print_error(_) { store.merge(folder) returned _ }
+  claim if succeeds { store.merge returned _ }
+  claim before io.print_error(_) { store.merge returned _ }
+  claim before store.merge(into, _) { was_opened_at(into, folder) }
   claim before store.merge(_, edits) { edits.may_replace == may_replace }
 
   var edits = Edits.new(may_replace)
   read_lines(file, (line, number) => edits.add_line(line, number, Clock.now()))
-  (merged, plan) = store.merge(folder, edits)
+  (merged, plan) = store.merge(store.open_folder(folder, to_edit: true), edits)
   io.print_error(reports.merge_summary(merged, plan))
 }
 
-fn read(folder: Path, name: Str) {
+fn read(folder: io.Folder, name: Str) {
   // Nothing is printed until the whole series has been read and has matched its checksum.
   claim before io.with_stdout(_) { store.Snapshot.read(name: name) returned _ }
 
@@ -122,7 +131,7 @@ fn read(folder: Path, name: Str) {
   io.print_error(reports.read_summary(fetched))
 }
 
-fn print_report(folder: Path, describe: fn(Catalog) -> Text) {
+fn print_report(folder: io.Folder, describe: fn(Catalog) -> Text) {
   text = describe(store.open(folder).catalog)
   io.with_stdout(print => print(text))
 }
@@ -135,7 +144,7 @@ fn print_names(names: [Text]) {
   io.with_stdout(print => for name in names { print("{name}\n") })
 }
 
-fn check(folder: Path) {
+fn check(folder: io.Folder) {
   // Once the store is open, only lost output keeps it from printing what was found.
   claim store.open failed
     or print_names failed
@@ -188,14 +197,14 @@ fn run(command: Command) {
   }
 
   match command {
-    :init(folder, settings) => store.create(folder.path(), settings)
-    :set(folder, changes) => set(folder.path(), changes)
+    :init(folder, settings) => store.create(io.Folder.open_or_create(folder.path()), settings)
+    :set(folder, changes) => set(store.open_folder(folder.path(), to_edit: true), changes)
     :add(folder, file) => add(folder.path(), file?.path())
     :merge(folder, file, options) => merge(folder.path(), file?.path(), options.replace)
-    :read(folder, name) => read(folder.path(), name)
-    :list(folder) => print_report(folder.path(), reports.listing)
-    :stats(folder) => print_report(folder.path(), reports.stats)
-    :check(folder) => check(folder.path())
+    :read(folder, name) => read(store.open_folder(folder.path()), name)
+    :list(folder) => print_report(store.open_folder(folder.path()), reports.listing)
+    :stats(folder) => print_report(store.open_folder(folder.path()), reports.stats)
+    :check(folder) => check(store.open_folder(folder.path()))
   }
 }
 
@@ -206,6 +215,7 @@ fn report(exit: Exit, message: Str) -> u8 {
 fn report_store_error(error: StoreError, command: Command) -> u8 {
   match error {
     :missing => report(:refused, "there's no store in that folder; make one with init")
+    :removed => report(:io_failed, "the store was removed while this command was using it")
     :already_exists => report(:refused, "that folder already has a store's files")
     :no_such_series(name) => report(:refused, "there's no series named {name}")
     :damaged_catalog => report(:damaged, "the catalog is damaged or missing")

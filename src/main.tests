@@ -1,8 +1,8 @@
 // These tests run the real main on a simulated machine.
 import server/scenarios { CommandResult, remove_file, run_command, write_file }
 import ./helpers {
-  add_lines, contents_of, disk_error, failure, flip_bit, history, lines, run_failing, store_files,
-  succeed, with_store,
+  add_lines, contents_of, db, disk_error, failure, flip_bit, history, lines, run_failing,
+  store_files, succeed, with_store,
 }
 
 const store_commands: List<Text> = [
@@ -330,7 +330,7 @@ test "a series that was stored under an invisible name still reads, but takes no
   with_store("", () => {
     var earlier = Batch.new()
     earlier.add(name, readings.Reading { time: Moment.epoch(), value: 7.0 })
-    _ = scenarios.main_host().run_function(() => store.add("db", earlier))
+    _ = scenarios.main_host().run_function(() => store.add(db(), earlier))
 
     expect run_command("add db", input: lines(name, 0, 1))
       == failure(1, "line 1: the series' name has an invisible character")

@@ -2,8 +2,12 @@
 //
 // A batch only writes to cells in which the saved catalog has no reading. It syncs them, and then
 // replaces the catalog in one rename. So wherever it's killed, there's nothing to recover.
+//
+// A command opens the folder once and does everything through it, since its path may come to lead
+// to another store at any moment.
 import bytes
 import crc
+import file_details
 import io
 import ./audit
 import ./batch { Batch }
@@ -15,9 +19,12 @@ import ./read_back { has_added, is_intact, stored }
 import ./readings { Reading, cell_bytes }
 
 const magic = "histories 1\n"
+const pages_name = "pages"
+const catalog_name = "catalog"
 
 pub type StoreError =
   | missing
+  | removed  // Its folder was there when the command opened it.
   | already_exists
   | no_such_series(Text)
   | damaged_catalog
@@ -25,25 +32,34 @@ pub type StoreError =
   | damaged_series(Text)
   | unconfirmed(io.Error)  // Saving the catalog failed, perhaps after it had been replaced.
 
-fn pages_path(folder: Path) -> Path { "{folder}/pages" }
-fn catalog_path(folder: Path) -> Path { "{folder}/catalog" }
+pub fn open_folder(path: Path, to_edit: Bool = false) -> io.Folder {
+  claim never uses files except [io.Folder.open_to_edit, io.Folder.open_to_read]
 
-// It's the folder that's locked, since each save would leave behind a lock on the catalog.
-fn lock_path(folder: Path) -> Path { "{folder}/" }
+  {
+    if to_edit { io.Folder.open_to_edit(path) } else { io.Folder.open_to_read(path) }
+  } catch io.Error { reason: :missing, .. } {
+    fail StoreError.missing
+  }
+}
+
+// What a missing file means. It isn't damage if the whole folder has been removed.
+fn unless_removed(folder: io.Folder, error: StoreError) -> StoreError {
+  if file_details.metadata_of(folder).links == 0 { :removed } else { error }
+}
 
 // An empty file doesn't count, since a `create` that was killed may leave one.
-fn has_pages(folder: Path) -> Bool { io.stat(pages_path(folder)) is some(stat) and stat.size > 0 }
+fn has_pages(folder: io.Folder) -> Bool { folder.stat(pages_name) is some(stat) and stat.size > 0 }
 
-fn load_catalog(folder: Path) -> Catalog {
+fn load_catalog(folder: io.Folder) -> Catalog {
   claim if succeeds { audit.is_well_formed(result) }
   claim if succeeds {
-    any io.read(path, _) returned contents {
-      path == catalog_path(folder) and decode_catalog(contents) == result
+    any io.Folder.read(from, name, _) returned contents {
+      identical(from, folder) and name == catalog_name and decode_catalog(contents) == result
     }
   }
 
-  saved = io.read(catalog_path(folder)) catch io.Error { reason: :missing, .. } {
-    fail if has_pages(folder) { StoreError.damaged_catalog } else { StoreError.missing }
+  saved = folder.read(catalog_name) catch io.Error { reason: :missing, .. } {
+    fail unless_removed(folder, if has_pages(folder) { :damaged_catalog } else { :missing })
   }
 
   decode_catalog(saved) else fail StoreError.damaged_catalog
@@ -70,54 +86,55 @@ fn decode_catalog(saved: [u8]) -> Catalog? {
   if audit.is_sound(catalog) { catalog } else { none }
 }
 
-fn save_catalog(folder: Path, catalog: Catalog) {
+fn save_catalog(folder: io.Folder, catalog: Catalog) {
   proved require audit.is_well_formed(catalog)
-  claim never uses files except [io.save]
-  claim io.save.calls.size <= 1
+  claim never uses files except [io.Folder.save]
+  claim io.Folder.save.calls.size <= 1
   claim if succeeds {
-    io.save(catalog_path(folder), encode_catalog(catalog), durable: true) returned _
+    io.Folder.save(folder, catalog_name, encode_catalog(catalog), durable: true) returned _
   }
 
-  io.save(catalog_path(folder), encode_catalog(catalog))
+  folder.save(catalog_name, encode_catalog(catalog))
 }
 
 // Readers that keep overlapping would never leave the folder's lock free for a batch. So a command
 // holds a lock on the file of pages while it waits for that one, which keeps later readers behind.
-fn join_queue(folder: Path, shared: Bool) -> io.File {
-  path = pages_path(folder)
-
+fn join_queue(folder: io.Folder, shared: Bool) -> io.File {
   // Only a file that's open for writing can have an exclusive lock.
-  file = if shared { io.open(path) } else { io.open_to_write(path, create: false) }
+  file = if shared {
+    folder.open(pages_name)
+  } else {
+    folder.open_to_write(pages_name, create: false)
+  }
+
   file.lock(shared: shared)
   file
 }
 
-fn lock(folder: Path, shared: Bool) -> io.Lock {
-  claim if succeeds { io.lock(lock_path(folder), shared: shared) returned _ }
-  claim never uses files except [files.read, io.open_to_write, io.File.lock, io.lock]
-  claim before io.open_to_write(_, creates, _) { not creates }
+// It's the folder that's locked, since each save would leave behind a lock on the catalog.
+fn lock(folder: io.Folder, shared: Bool) -> io.Lock {
+  claim if succeeds { io.Folder.lock(folder, shared: shared) returned _ }
+  claim never uses files except [files.read, io.Folder.open_to_write, io.File.lock, io.Folder.lock]
+  claim before io.Folder.open_to_write(create: creates) { not creates }
 
   // With no file of pages, there's nothing to read and so nobody to queue behind.
   _place = some(join_queue(folder, shared)) catch io.Error { reason: :missing, .. } { none }
-  io.lock(lock_path(folder), shared: shared) catch io.Error { reason: :missing, .. } {
-    fail StoreError.missing
-  }
+  folder.lock(shared: shared)
 }
 
-pub fn create(folder: Path, settings: Settings) {
+pub fn create(folder: io.Folder, settings: Settings) {
   // It never replaces a catalog, or makes an empty one for pages that may hold readings.
   claim never uses files except [
     files.read,
-    io.make_folders,
     lock,
-    io.sync,
-    io.open_to_write,
+    io.Folder.sync,
+    io.Folder.open_to_write,
     save_catalog,
   ]
   claim before save_catalog(into, _) {
-    into == folder
+    identical(into, folder)
       and lock(folder, shared: false) returned _
-      and io.exists(catalog_path(folder)) returned false
+      and io.Folder.exists(folder, catalog_name) returned false
       and has_pages(folder) returned false
   }
 
@@ -125,27 +142,25 @@ pub fn create(folder: Path, settings: Settings) {
   claim before save_catalog(_, catalog) { catalog.settings == settings }
   claim if succeeds { save_catalog(folder) returned _ }
 
-  io.make_folders(folder)
   _lock = lock(folder, shared: false)
-  if io.exists(catalog_path(folder)) {
-    io.sync(folder)  // The run that made it may have stopped before its name was durable.
+  if folder.exists(catalog_name) {
+    folder.sync()  // The run that made it may have stopped before its name was durable.
     fail StoreError.already_exists
   }
 
   // Pages without a catalog may be all that's left of a store, and a batch would cut them off.
   if has_pages(folder) { fail StoreError.already_exists }
-  _ = io.open_to_write(pages_path(folder))
+  _ = folder.open_to_write(pages_name)
   save_catalog(folder, Catalog.new(settings))
 }
 
-pub fn add(folder: Path, batch: Batch) -> Plan {
+pub fn add(folder: io.Folder, batch: Batch) -> Plan {
   // By the catalog that's saved, every series reads back with its old readings and then its new
   // ones. The file is only read where it isn't written, so `before` is what it held at the start.
   claim before save_catalog(_, next) {
     last load_catalog returned saved and every before: List<u8> {
       every after: List<u8> {
-        if io.holds(pages_path(folder).display(), before)
-            and pages.is_left_by_writes(before, after) {
+        if io.holds(folder.name_of(pages_name), before) and pages.is_left_by_writes(before, after) {
           has_added(batch, saved, before, next, after)
         }
       }
@@ -153,7 +168,7 @@ pub fn add(folder: Path, batch: Batch) -> Plan {
   }
 
   claim if succeeds { commit returned _ }
-  claim never uses files except [lock, load_catalog, io.sync, commit]
+  claim never uses files except [lock, load_catalog, io.Folder.sync, commit]
 
   // What's committed is what `Catalog.add` made of the saved catalog.
   claim before commit(_, saved, next, plan, _, _) {
@@ -164,15 +179,20 @@ pub fn add(folder: Path, batch: Batch) -> Plan {
   // The last batch may have been killed just after its rename. That has to be durable before the
   // pages that it freed are reused, or a power cut could bring back a catalog that points to them.
   // Syncing the catalog's file wouldn't do, since it's the name that changed.
-  claim before commit(into, _, _, _, _, _) { into == folder and io.sync(folder) returned _ }
+  claim before commit(into, _, _, _, _, _) {
+    identical(into, folder) and io.Folder.sync(folder, "") returned _
+  }
 
   // The catalog is read and synced under the lock, so no other batch can rename it in between.
-  claim before load_catalog(from) { from == folder and lock(folder, shared: false) returned _ }
-  claim before io.sync(_) { lock(folder, shared: false) returned _ }
+  claim before load_catalog(from) {
+    identical(from, folder) and lock(folder, shared: false) returned _
+  }
+
+  claim before io.Folder.sync(_, _) { lock(folder, shared: false) returned _ }
 
   _lock = lock(folder, shared: false)
   saved = load_catalog(folder)
-  io.sync(folder)
+  folder.sync()
 
   var next = copy saved
   plan = next.add(batch)
@@ -180,14 +200,14 @@ pub fn add(folder: Path, batch: Batch) -> Plan {
   plan
 }
 
-pub fn merge(folder: Path, edits: Edits) -> (Merge, Plan) {
+pub fn merge(folder: io.Folder, edits: Edits) -> (Merge, Plan) {
   // By the catalog that's saved, every series reads back with its old readings and the edits.
   claim before save_catalog(_, next) {
     last load_catalog returned saved
       and last merging.resolve returned merged
       and every before: List<u8> {
         every after: List<u8> {
-          if io.holds(pages_path(folder).display(), before)
+          if io.holds(folder.name_of(pages_name), before)
               and pages.is_left_by_writes(before, after) {
             merging.is_faithful(merged.revision, edits, saved, before)
               and read_back.has_revised(merged.revision, saved, before, next, after)
@@ -198,11 +218,11 @@ pub fn merge(folder: Path, edits: Edits) -> (Merge, Plan) {
 
   // It's committed as in `add`: under the lock, after a sync, and sparing the saved readings.
   claim if succeeds { commit returned _ }
-  claim never uses files except [files.read, lock, io.sync, commit]
-  claim before io.sync(_) { open(folder, shared: false) returned _ }
+  claim never uses files except [files.read, lock, io.Folder.sync, commit]
+  claim before io.Folder.sync(_, _) { open(folder, shared: false) returned _ }
   claim before commit(into, saved, _, _, _, _) {
-    into == folder
-      and io.sync(folder) returned _
+    identical(into, folder)
+      and io.Folder.sync(folder, "") returned _
       and any open(_, _) returned opened { identical(opened.catalog, saved) }
   }
 
@@ -211,7 +231,7 @@ pub fn merge(folder: Path, edits: Edits) -> (Merge, Plan) {
   }
 
   snapshot = open(folder, shared: false)
-  io.sync(folder)
+  folder.sync()
 
   merged = merging.resolve(edits, snapshot)
   var next = copy snapshot.catalog
@@ -223,13 +243,12 @@ pub fn merge(folder: Path, edits: Edits) -> (Merge, Plan) {
 }
 
 // It's committed like a batch with no readings, so the settings switch together with any moves.
-pub fn set(folder: Path, changes: SettingChanges) -> Plan {
+pub fn set(folder: io.Folder, changes: SettingChanges) -> Plan {
   // By the catalog that's saved, every series reads back as it did.
   claim before save_catalog(_, next) {
     last load_catalog returned saved and every before: List<u8> {
       every after: List<u8> {
-        if io.holds(pages_path(folder).display(), before)
-            and pages.is_left_by_writes(before, after) {
+        if io.holds(folder.name_of(pages_name), before) and pages.is_left_by_writes(before, after) {
           every name: Text {
             stored(next, after, name) == stored(saved, before, name)
               and is_intact(next, after, name) == is_intact(saved, before, name)
@@ -247,12 +266,15 @@ pub fn set(folder: Path, changes: SettingChanges) -> Plan {
 
   // It's committed as in `add`: under the lock, after a sync, and sparing the saved readings.
   claim if succeeds { commit returned _ }
-  claim never uses files except [lock, load_catalog, io.sync, commit]
-  claim before load_catalog(from) { from == folder and lock(folder, shared: false) returned _ }
-  claim before io.sync(_) { lock(folder, shared: false) returned _ }
+  claim never uses files except [lock, load_catalog, io.Folder.sync, commit]
+  claim before load_catalog(from) {
+    identical(from, folder) and lock(folder, shared: false) returned _
+  }
+
+  claim before io.Folder.sync(_, _) { lock(folder, shared: false) returned _ }
   claim before commit(into, saved, next, plan, _, _) {
-    into == folder
-      and io.sync(folder) returned _
+    identical(into, folder)
+      and io.Folder.sync(folder, "") returned _
       and (last load_catalog returned loaded and identical(loaded, saved))
       and any Catalog.change_settings(made, _) returned planned {
         identical(made, next) and planned == plan
@@ -261,7 +283,7 @@ pub fn set(folder: Path, changes: SettingChanges) -> Plan {
 
   _lock = lock(folder, shared: false)
   saved = load_catalog(folder)
-  io.sync(folder)
+  folder.sync()
 
   var next = copy saved
   plan = next.change_settings(saved.settings.changed_by(changes))
@@ -272,7 +294,7 @@ pub fn set(folder: Path, changes: SettingChanges) -> Plan {
 // The plan adds `batch` to `kept`, which is the saved catalog without any series that a merge
 // drops. For `set`, the batch is empty, and the plan only moves series.
 fn commit(
-  folder: Path,
+  folder: io.Folder,
   saved: Catalog,
   next: Catalog,
   plan: Plan,
@@ -286,8 +308,7 @@ fn commit(
   claim before save_catalog(_, _) {
     every before: List<u8> {
       every after: List<u8> {
-        if io.holds(pages_path(folder).display(), before)
-            and pages.is_left_by_writes(before, after) {
+        if io.holds(folder.name_of(pages_name), before) and pages.is_left_by_writes(before, after) {
           has_added(batch, kept, before, next, after)
         }
       }
@@ -297,7 +318,8 @@ fn commit(
   // No byte of a reading that the saved catalog points to is written over or cut off. This holds
   // before each call, so it holds wherever the batch is killed.
   claim never uses files except [
-    io.open_to_write,
+    io.Folder.open_to_write,
+    unless_removed,
     pages.prepare,
     pages.write,
     io.File.sync,
@@ -312,7 +334,7 @@ fn commit(
   }
 
   claim before pages.prepare(file, committed, end) {
-    file.name == pages_path(folder).display()
+    file.name == folder.name_of(pages_name)
       and committed == saved.end
       and end == next.end
       and pages.prepare never called
@@ -321,21 +343,21 @@ fn commit(
   }
 
   // Nothing is written for a catalog that would give the same room to two series.
-  claim before io.open_to_write(_, _, _) { audit.is_well_formed(next) }
+  claim before io.Folder.open_to_write(_, _, _, _, _) { audit.is_well_formed(next) }
 
   // The pointers are switched only once every copy has been made, and then synced.
   claim before io.File.sync(file) {
-    file.name == pages_path(folder).display()
+    file.name == folder.name_of(pages_name)
       and pages.prepare returned _
       and every step in plan.steps { pages.write(step: step) returned _ }
   }
 
   claim before pages.write(file, _) {
-    file.name == pages_path(folder).display() and io.File.sync never called
+    file.name == folder.name_of(pages_name) and io.File.sync never called
   }
 
   claim before save_catalog(into, catalog) {
-    into == folder and identical(catalog, next) and io.File.sync returned _
+    identical(into, folder) and identical(catalog, next) and io.File.sync returned _
   }
 
   claim if succeeds { save_catalog(folder) returned _ }
@@ -344,11 +366,8 @@ fn commit(
     panic("a batch was placed on top of other readings, so none of it was written")
   }
 
-  file = io.open_to_write(
-    pages_path(folder),
-    create: false,
-  ) catch io.Error { reason: :missing, .. } {
-    fail StoreError.missing_pages
+  file = folder.open_to_write(pages_name, create: false) catch io.Error { reason: :missing, .. } {
+    fail unless_removed(folder, :missing_pages)
   }
 
   pages.prepare(file, saved.end, next.end)
@@ -390,18 +409,20 @@ pub type Snapshot { pub readonly catalog: Catalog, file: io.File, lock: io.Lock 
 
 pub spec fn Snapshot.holds(self, held: [u8]) -> Bool { io.holds(@file.name, held) }
 
-pub fn open(folder: Path, shared: Bool = true) -> Snapshot {
-  claim before load_catalog(from) { from == folder and lock(folder, shared: shared) returned _ }
+pub fn open(folder: io.Folder, shared: Bool = true) -> Snapshot {
+  claim before load_catalog(from) {
+    identical(from, folder) and lock(folder, shared: shared) returned _
+  }
+
+  claim if succeeds { result.file.name == folder.name_of(pages_name) }
   claim if succeeds {
-    result.file.name == pages_path(folder).display()
-      and last load_catalog returned saved
-      and identical(saved, result.catalog)
+    last load_catalog returned saved and identical(saved, result.catalog)
   }
 
   held = lock(folder, shared)
   catalog = load_catalog(folder)
-  file = io.open(pages_path(folder)) catch io.Error { reason: :missing, .. } {
-    fail StoreError.missing_pages
+  file = folder.open(pages_name) catch io.Error { reason: :missing, .. } {
+    fail unless_removed(folder, :missing_pages)
   }
 
   Snapshot { catalog, file, lock: held }

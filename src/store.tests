@@ -2,7 +2,7 @@
 import system { FakeDisk }
 import tasks
 import server/scenarios { check_all_or_nothing, check_concurrent, power_loss, run_command }
-import ./helpers { add_lines, disk_error, failure, history, lines, run_failing, succeed }
+import ./helpers { add_lines, db, disk_error, failure, history, lines, run_failing, succeed }
 import ./main
 
 const reads: List<Text> = ["read db a", "read db b", "read db c"]
@@ -176,16 +176,16 @@ fn batch_of(input: Str) -> Batch {
 
 test "a merge reads only the series that it reaches back into"
     with Fs, Disk, FileInfo, FileControl = FakeDisk.new() {
-  create("db", Settings {})
-  _ = add("db", batch_of(input_for((0, 0, 0), (2, 2, 2))))
-  _ = merge("db", edits_of(lines("b", 1, 3) + lines("c", 2, 3)))
+  create(db(), Settings {})
+  _ = add(db(), batch_of(input_for((0, 0, 0), (2, 2, 2))))
+  _ = merge(db(), edits_of(lines("b", 1, 3) + lines("c", 2, 3)))
   expect Disk.read_at.calls.size == 1
 }
 
 // Adds a batch as if it had been killed between its rename and the sync that follows.
 fn add_without_last_sync(input: Str) {
   old_catalog = io.read("db/catalog")
-  _ = add("db", batch_of(input))
+  _ = add(db(), batch_of(input))
   io.rename("db/catalog", "db/next")
   io.save("db/catalog", old_catalog)
   io.rename("db/next", "db/catalog", durable: false)
@@ -193,33 +193,33 @@ fn add_without_last_sync(input: Str) {
 
 test "a move whose rename wasn't synced isn't undone once its old page has been reused"
     with Fs, Disk, FileInfo, FileControl = FakeDisk.new() {
-  create("db", Settings { max_runs: 1, reserve_days: 1 })
-  _ = add("db", batch_of(input_for((0, 0, 0), (100, 100, 0))))
+  create(db(), Settings { max_runs: 1, reserve_days: 1 })
+  _ = add(db(), batch_of(input_for((0, 0, 0), (100, 100, 0))))
   add_without_last_sync(lines("a", 100, 300))
 
   Disk.power_loss_after = each(0..12)
   if each(false, true) {
-    _ = merge("db", edits_of(lines("c", 0, 100))) catch _ {}
+    _ = merge(db(), edits_of(lines("c", 0, 100))) catch _ {}
   } else {
-    _ = add("db", batch_of(lines("c", 0, 100))) catch _ {}
+    _ = add(db(), batch_of(lines("c", 0, 100))) catch _ {}
   }
 
   Disk.restart(each(0..9))
-  expect open("db").find_damage() == Findings {}
+  expect open(db()).find_damage() == Findings {}
 }
 
 test "a move whose rename wasn't synced isn't undone once set has reused its old pages"
     with Fs, Disk, FileInfo, FileControl = FakeDisk.new() {
-  create("db", Settings { max_runs: 2, reserve_days: 1 })
-  _ = add("db", batch_of(input_for((0, 0, 0), (300, 100, 0))))
-  _ = add("db", batch_of(input_for((300, 100, 0), (600, 300, 0))))
+  create(db(), Settings { max_runs: 2, reserve_days: 1 })
+  _ = add(db(), batch_of(input_for((0, 0, 0), (300, 100, 0))))
+  _ = add(db(), batch_of(input_for((300, 100, 0), (600, 300, 0))))
   add_without_last_sync(lines("a", 600, 900))
 
   changes = SettingChanges { max_runs: 1, reserve_days: none, idle_days: none }
   Disk.power_loss_after = each(0..12)
-  _ = set("db", changes) catch _ {}
+  _ = set(db(), changes) catch _ {}
   Disk.restart(each(0..9))
-  expect open("db").find_damage() == Findings {}
+  expect open(db()).find_damage() == Findings {}
 }
 
 table Concurrent | arguments: Str | input: Text {
@@ -316,15 +316,15 @@ test "three robots that merge into one history at once lose nothing" with scenar
 // Each reader holds the store for `hold` at a time, over and over, and they start at even
 // intervals. Returns how long a batch takes that comes once all of them have started.
 fn time_batch_among(readers: Int, hold: Duration) -> Duration {
-  create("db", Settings {})
+  create(db(), Settings {})
   times = tasks.map_index(readers + 1, i => {
     _ = tasks.sleep(hold * i / readers)
     began = Clock.monotonic()
     if i == readers {
-      _ = add("db", batch_of(lines("a", 0, 1)))
+      _ = add(db(), batch_of(lines("a", 0, 1)))
     } else {
       for _ in 0..10 {
-        _snapshot = open("db")
+        _snapshot = open(db())
         _ = tasks.sleep(hold)
       }
     }

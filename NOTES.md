@@ -27,6 +27,7 @@
     succeeded, a power cut doesn't undo it.
 16. When `set` and a batch run at the same time, neither one's work is lost.
 17. A command never harms another store, even one that's moved into its store's place.
+18. Nothing is stored from an export whose size or modification time changed while it was read.
 
 ## Other rules
 - A reading is a time and one number, so a cow's yield and her temperature are two series.
@@ -56,6 +57,7 @@
   checked, but its new lines are refused.
 - The first bad line is the one that's reported. A last line with no newline is reported as that,
   whatever else is wrong with it, unless it's blank. A carriage return alone isn't a newline.
+- If an export has changed by the time that a bad line is found, the change is what's reported.
 - A time is kept to the microsecond and printed in UTC. A value is kept as the nearest 64-bit float,
   and has to be finite. Negative zero prints as 0.
 - A name that begins with `-` is read by `read STORE -- NAME`.

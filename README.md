@@ -41,6 +41,20 @@ The last line of a batch needs its newline, or the whole batch is refused as cut
 between two lines can't be seen, so the lines before it are stored. After that, `merge` the whole
 export, since `add` refuses a batch that repeats a reading.
 
+If an export's size or modification time changes while it's read, nothing is stored, and the command
+exits with 3. Send it again. That goes for a file on standard input too. These changes can't be seen:
+
+- one that keeps the size, and either puts the time back or comes within one tick of the disk's clock
+  of the write before it (a few milliseconds, or 2 s on FAT);
+- a write through a memory mapping, or from another machine that a network disk hasn't yet reported;
+- a write that was already under way, or a writer that's pausing with the file half written;
+- any change behind a pipe, as in `cat export | histories add barn`;
+- on a machine with no `/dev/stdin`, a change to standard input that was partly read beforehand, or
+  that's open for writing too.
+
+So have a robot write each export under another name and then `mv` it into place. That's always safe,
+since a command goes on reading the file that it opened.
+
 A line is refused if its name has one of the invisible characters U+00AD, U+200B, U+2060 or U+FEFF.
 Otherwise names are compared byte for byte, so two that look alike can still be two series: the
 joiners U+200C and U+200D are allowed, and an accent that's typed two ways makes two names.
@@ -133,6 +147,8 @@ rewrites.
 - After `set`, every series has just the readings that it had, whether or not it moved.
 - After any of the three, an intact series is still intact, and a damaged one is still damaged.
 - A command opens at most one folder, and reaches a store's files only through that, never by a path.
+- `add` and `merge` store nothing unless two looks at their input, before its first read and after its
+  last, gave the same answer. That those see the file's size and modification time is only tested.
 - A line that reaches the parser without a newline adds nothing to the batch.
 
 **Proved, of reading**

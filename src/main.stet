@@ -48,6 +48,10 @@ claim never uses files except [
 const cut_short_message = "the file of pages has been cut short"
 
 data BadLine { number: Int, error: LineError }
+data InputChanged {}
+
+// What shows that a file has been written to.
+data Version { size: Int, modified: system.FileTime }
 
 table Exit  | code: u8 {
   refused   | 1
@@ -68,8 +72,8 @@ fn buffer_line(edit input: io.Reader) -> Int {
 }
 
 // Passes on each line, with its ending, and its number.
-fn read_lines(file: Path?, handle: fn([u8], Int) fails LineError) {
-  var input = io.reader_or_stdin(file), number = 0
+fn split_lines(take input: io.Reader, handle: fn([u8], Int) fails LineError) {
+  var number = 0
   while input.fill(1) > 0 {
     size = buffer_line(edit input)
     number += 1
@@ -77,6 +81,39 @@ fn read_lines(file: Path?, handle: fn([u8], Int) fails LineError) {
 
     input.skip(size)
   }
+}
+
+// Returns none for a pipe or a terminal, whose size and time say nothing of what was read.
+fn version_of(file: read io.File?) -> Version? {
+  // Standard input can't be opened as a file if it's been partly read, or is open for writing too.
+  stat = if file is some(opened) { opened.stat() } else { try io.stat("/dev/stdin") }
+  if stat.kind == :file { Version { size: stat.size, modified: stat.modified } } else { none }
+}
+
+// Passes on the lines of a file or of standard input, and fails if that changed meanwhile.
+fn read_lines(path: Path?, handle: fn([u8], Int) fails LineError) {
+  // It succeeds only if the input had the same version before the first read and after the last.
+  claim before io.Reader.fill(_, _) { version_of returned _ }
+  claim if succeeds {
+    after io.Reader.fill(_, _) returned _ { version_of returned _ }
+  }
+
+  claim if succeeds {
+    every version_of(_) returned one {
+      every version_of(_) returned other { one == other }
+    }
+  }
+
+  file = if path is some(named) { some(io.open(named)) } else { io.open_stdin() }
+  version = version_of(file)
+  input = if file is some(opened) { opened.reader() } else { io.stdin() }
+  split_lines(input, handle) catch failure {
+    // A change can make a bad line, or end the file early.
+    if version_of(file) != version { fail InputChanged {} }
+    fail failure
+  }
+
+  if version_of(file) != version { fail InputChanged {} }
 }
 
 fn set(folder: io.Folder, changes: SettingChanges) {
@@ -94,7 +131,7 @@ fn add(folder: Path, file: Path?) {
   // A batch is acknowledged only once it's stored.
   claim if succeeds { store.add returned _ }
   claim before io.print_error(_) { store.add returned _ }
-  claim before store.add(into, _) { was_opened_at(into, folder) }
+  claim before store.add(into, _) { was_opened_at(into, folder) and read_lines returned _ }
 
   // This comes first, so that slow input doesn't hold the lock.
   var batch = Batch.new()
@@ -106,7 +143,7 @@ fn add(folder: Path, file: Path?) {
 fn merge(folder: Path, file: Path?, may_replace: Bool) {
   claim if succeeds { store.merge returned _ }
   claim before io.print_error(_) { store.merge returned _ }
-  claim before store.merge(into, _) { was_opened_at(into, folder) }
+  claim before store.merge(into, _) { was_opened_at(into, folder) and read_lines returned _ }
   claim before store.merge(_, edits) { edits.may_replace == may_replace }
 
   var edits = Edits.new(may_replace)
@@ -259,6 +296,8 @@ fn main() -> u8 {
   run(command) catch failure {
     return match failure {
       BadLine(line) => report(:refused, "line {line.number}: {line.error.message}")
+      InputChanged(_) =>
+        report(:io_failed, "the input changed while it was read, so nothing was stored")
       Late(late) => report(
         :refused,
         "{late.name} already has readings up to {time.Timestamp.of(late.last)}, so nothing was added",

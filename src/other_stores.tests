@@ -105,3 +105,22 @@ test "wherever its store is replaced, a command does its whole job on one and sp
     panic("the command never ended")
   })
 }
+
+// As `cp -al db bak` does.
+fn link_snapshot() {
+  on_disk(() => {
+    io.make_folders("bak")
+    for name in ["catalog", "pages"] { file_details.make_hard_link("db/{name}", "bak/{name}") }
+  })
+}
+
+test "changing a snapshot that was made by hard links doesn't damage the live store"
+    with scenarios {
+  with_store("", () => {
+    add_lines(lines("a", 0, 1) + lines("b", 0, 1) + lines("c", 0, 1))
+    link_snapshot()
+    _ = run_command("add db", input: List.filled_by(20, i => lines("cow-{i}", 0, 1)).join(""))
+    _ = run_command("set bak --idle-days 75")
+    expect run_command("check db").stdout == ""
+  })
+}

@@ -199,6 +199,15 @@ fn check(folder: io.Folder) {
   io.print_error("every series is intact")
 }
 
+// Since the store was locked, its file of pages has been seen to have no second name.
+spec fn has_own_pages() -> Bool {
+  io.Folder.lock(shared: false) returned _ and after io.Folder.lock(_, _, _) returned _ {
+    any file_details.metadata_in(_, name) returned found {
+      name == store.pages_name and (found?.links else 0) <= 1
+    }
+  }
+}
+
 fn run(command: Command) {
   // A path may come to lead to another store at any moment. So a command opens one folder, and
   // reaches a store's files only through that. `open_or_create` counts as an `open_to_edit`.
@@ -222,8 +231,13 @@ fn run(command: Command) {
     io.File.write_at,
     io.File.resize,
     io.File.sync,
+    file_details.metadata_in,
     file_details.metadata_of,
   ]
+
+  // Pages that another store shares are never changed.
+  claim before io.File.write_at(_, _, _) { has_own_pages() }
+  claim before io.File.resize(_, _) { has_own_pages() }
 
   // The other commands only read.
   claim before store.create(_, settings) { command is :init(_, asked) and settings == asked }

@@ -1,8 +1,8 @@
 // A command never harms another store. These tests run the real main, on a simulated machine.
 import file_details
 import io
-import server/scenarios { read_file_bytes, run_command, write_file }
-import ./helpers { add_lines, history, lines, on_disk, run_disturbed, succeed, with_store }
+import server/scenarios { main_host, run_command, write_file }
+import ./helpers { add_lines, failure, history, lines, on_disk, run_disturbed, succeed, with_store }
 
 test "a store that's restored during a batch keeps its readings" with scenarios {
   with_store("", () => {
@@ -24,8 +24,15 @@ test "a store that's restored during a batch keeps its readings" with scenarios 
 
 data Files { catalog: List<u8>?, pages: List<u8>? }
 
+// Unlike `read_file_bytes`, this finds a file by any of its links.
+fn read_if_there(path: Path) -> List<u8>? {
+  main_host().run_function(() => some(io.read(path)) catch error {
+    if error.reason == :missing { none } else { panic("{error}") }
+  })
+}
+
 fn files_in(folder: Str) -> Files {
-  Files { catalog: read_file_bytes("{folder}/catalog"), pages: read_file_bytes("{folder}/pages") }
+  Files { catalog: read_if_there("./{folder}/catalog"), pages: read_if_there("./{folder}/pages") }
 }
 
 // Makes a folder with just these files, in place of any that has its name.
@@ -95,8 +102,7 @@ test "wherever its store is replaced, a command does its whole job on one and sp
     for n in 1..1000 {
       restore.prepare(first, second)
       outcome = run_disturbed(command, n, () => restore.carry_out()) else return
-      found =
-        (outcome, files_in("old"), files_in(if restore == :switches_link { "new" } else { "db" }))
+      found = (outcome, files_in("old"), files_in("db"))
       expect found == (on_first, if is_gone { nothing } else { first_after }, second)
         or found == (on_second, if is_gone { nothing } else { first }, second_after)
         or (is_gone and outcome.exit_code == 3 and found.2 == second)
@@ -122,5 +128,61 @@ test "changing a snapshot that was made by hard links doesn't damage the live st
     _ = run_command("add db", input: List.filled_by(20, i => lines("cow-{i}", 0, 1)).join(""))
     _ = run_command("set bak --idle-days 75")
     expect run_command("check db").stdout == ""
+  })
+}
+
+const linked = failure(
+  3,
+  "the file of pages has another hard link, so nothing was changed; "
+    + "remove the other link, or copy the store with cp -r and use the copy",
+)
+
+test "stores that share their pages can be read but not changed, until one is gone" with scenarios {
+  (used, other) = each(("db", "bak"), ("bak", "db"))
+
+  // The last three would do little or nothing, or be refused for another reason.
+  command = each(writers + ["set db --idle-days 9", "merge db", "add db early"])
+  readers = ["read db a", "list db", "stats db", "check db", "init db"]
+  with_store("", () => {
+    write_exports()
+    files = store_with("b", 1)
+    lay_out("db", files)
+    answers = readers.map(reader => run_command(reader))
+    link_snapshot()
+
+    expect run_command(command.replace(" db", " {used}")) == linked
+    expect readers.map(reader => run_command(reader.replace(" db", " {used}"))) == answers
+    expect files_in("db") == files and files_in("bak") == files
+
+    on_disk(() => io.remove_tree("./{other}"))
+    expect run_command(command.replace(" db", " {used}"))
+      == run_command(command.replace(" db", " b"))
+    expect files_in(used) == files_in("b")
+  })
+}
+
+test "wherever a snapshot is linked during a command, both stores stay intact" with scenarios {
+  command = each(writers)
+  with_store("", () => {
+    write_exports()
+    files = store_with("b", 1)
+    before = succeed("read b a")
+    done = succeed(command.replace(" db", " b"))
+    after = succeed("read b a")
+    for n in 1..1000 {
+      on_disk(() => io.remove_tree("bak"))
+      lay_out("db", files)
+      outcome = run_disturbed(command, n, () => link_snapshot()) else return
+      expect (outcome, files_in("db")) == (linked, files)
+        or (outcome, files_in("db")) == (done, files_in("b"))
+
+      // These would take the room that the command has left, or cut off what it has added.
+      for folder in ["db", "bak"] { _ = run_command("add {folder}", input: lines("c", 0, 300)) }
+      expect succeed("read db a") == if outcome == done { after } else { before }
+      expect [before, after].has(succeed("read bak a"))
+      for folder in ["db", "bak"] { _ = succeed("check {folder}") }
+    }
+
+    panic("the command never ended")
   })
 }

@@ -19,7 +19,7 @@ import ./read_back { has_added, is_intact, stored }
 import ./readings { Reading, cell_bytes }
 
 const magic = "histories 1\n"
-const pages_name = "pages"
+pub const pages_name = "pages"
 const catalog_name = "catalog"
 
 pub type StoreError =

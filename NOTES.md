@@ -26,7 +26,8 @@
 15. Wherever `set` is killed, the store has all of the old settings or all of the new. Once it has
     succeeded, a power cut doesn't undo it.
 16. When `set` and a batch run at the same time, neither one's work is lost.
-17. A command never harms another store, even one that's moved into its store's place.
+17. A command never harms another store, even one that's moved into its store's place or that shares
+    its pages.
 18. Nothing is stored from an export whose size or modification time changed while it was read.
 
 ## Other rules
@@ -92,6 +93,9 @@
 - A command stays with the folder that `STORE` led to when it opened the store, even if that's moved.
   `add` and `merge` open it once they've read their input. If the folder is removed before the command
   is done with it, it exits with 3.
+- Another hard link to the file of pages is reported after a bad line or a damaged catalog, and before
+  anything else, even if the command would have changed nothing. A command that has already passed
+  that check finishes, and leaves the new link's store intact. A link to the catalog alone is allowed.
 - `barn/.` is the same store as `barn`.
 - A damaged series can't be read, but still takes readings after its last, and the others aren't
   affected. A merge with any line at or before that reading is refused, so it can't mend the series.

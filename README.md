@@ -35,7 +35,8 @@ Build it with `stet build -o tmp/histories`, and put that on your PATH.
 It exits with 1 if it refuses the input or can't find the store or the series, with 2 for a wrong
 command line, with 3 if a file can't be read or written, and with 4 if the store is damaged.
 `check` exits with 4 if it found any damage, and otherwise with 3 if a series couldn't be read.
-Commands may run at the same time.
+Commands may run at the same time. While the store's file of pages has another hard link, `add`,
+`merge` and `set` exit with 3 and change nothing. Reading still works.
 
 The last line of a batch needs its newline, or the whole batch is refused as cut off. A cut exactly
 between two lines can't be seen, so the lines before it are stored. After that, `merge` the whole
@@ -147,6 +148,8 @@ rewrites.
 - After `set`, every series has just the readings that it had, whether or not it moved.
 - After any of the three, an intact series is still intact, and a damaged one is still damaged.
 - A command opens at most one folder, and reaches a store's files only through that, never by a path.
+- No command writes to or cuts the file of pages unless it has seen, since it took the lock, that the
+  file has no other hard link.
 - `add` and `merge` store nothing unless two looks at their input, before its first read and after its
   last, gave the same answer. That those see the file's size and modification time is only tested.
 - A line that reaches the parser without a newline adds nothing to the batch.
@@ -208,7 +211,7 @@ rewrites.
 - What a store holds after a kill, a power cut or a disk error at each file operation of each kind of
   placement, on a simulated disk. Real kills are tried too.
 - What each command does to both stores when its own is moved, relinked or removed before any of its
-  file operations.
+  file operations, or is given a second hard link then.
 - Which gap is chosen, that a series stays put while its readings fit, that a shared page's free slots
   are all found, the text of `list` and `stats`, and commands that run at the same time.
 - Drawn merges are compared with a plain model: their counts, their conflicts, lines that repeat each

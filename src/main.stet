@@ -271,6 +271,11 @@ fn report_store_error(error: StoreError, command: Command) -> u8 {
     :no_such_series(name) => report(:refused, "there's no series named {name}")
     :damaged_catalog => report(:damaged, "the catalog is damaged or missing")
     :missing_pages => report(:damaged, "the file of pages is missing")
+    :linked_pages => report(
+      :io_failed,
+      "the file of pages has another hard link, so nothing was changed; "
+        + "remove the other link, or copy the store with cp -r and use the copy",
+    )
     :damaged_series(name) => report(:damaged, "the series {name} is damaged")
     :unconfirmed(cause) if command is :set(_, _) =>
       report(:io_failed, "the settings may or may not be changed: {cause}")

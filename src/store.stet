@@ -29,6 +29,7 @@ pub type StoreError =
   | no_such_series(Text)
   | damaged_catalog
   | missing_pages
+  | linked_pages
   | damaged_series(Text)
   | unconfirmed(io.Error)  // Saving the catalog failed, perhaps after it had been replaced.
 
@@ -122,6 +123,17 @@ fn lock(folder: io.Folder, shared: Bool) -> io.Lock {
   folder.lock(shared: shared)
 }
 
+// Another store that shares the pages has its own catalog and lock, so its readings may be wherever
+// this one sees free room. A link that's made after this check is safe, since it comes with the
+// saved catalog or the next, and a commit spares the readings of both.
+fn refuse_linked_pages(folder: io.Folder) {
+  claim never uses files except [file_details.metadata_in]
+
+  if file_details.metadata_in(folder, pages_name) is some(found) and found.links > 1 {
+    fail StoreError.linked_pages
+  }
+}
+
 pub fn create(folder: io.Folder, settings: Settings) {
   // It never replaces a catalog, or makes an empty one for pages that may hold readings.
   claim never uses files except [
@@ -168,7 +180,7 @@ pub fn add(folder: io.Folder, batch: Batch) -> Plan {
   }
 
   claim if succeeds { commit returned _ }
-  claim never uses files except [lock, load_catalog, io.Folder.sync, commit]
+  claim never uses files except [lock, load_catalog, io.Folder.sync, refuse_linked_pages, commit]
 
   // What's committed is what `Catalog.add` made of the saved catalog.
   claim before commit(_, saved, next, plan, _, _) {
@@ -193,6 +205,7 @@ pub fn add(folder: io.Folder, batch: Batch) -> Plan {
   _lock = lock(folder, shared: false)
   saved = load_catalog(folder)
   folder.sync()
+  refuse_linked_pages(folder)
 
   var next = copy saved
   plan = next.add(batch)
@@ -232,6 +245,7 @@ pub fn merge(folder: io.Folder, edits: Edits) -> (Merge, Plan) {
 
   snapshot = open(folder, shared: false)
   folder.sync()
+  refuse_linked_pages(folder)
 
   merged = merging.resolve(edits, snapshot)
   var next = copy snapshot.catalog
@@ -266,7 +280,7 @@ pub fn set(folder: io.Folder, changes: SettingChanges) -> Plan {
 
   // It's committed as in `add`: under the lock, after a sync, and sparing the saved readings.
   claim if succeeds { commit returned _ }
-  claim never uses files except [lock, load_catalog, io.Folder.sync, commit]
+  claim never uses files except [lock, load_catalog, io.Folder.sync, refuse_linked_pages, commit]
   claim before load_catalog(from) {
     identical(from, folder) and lock(folder, shared: false) returned _
   }
@@ -284,6 +298,7 @@ pub fn set(folder: io.Folder, changes: SettingChanges) -> Plan {
   _lock = lock(folder, shared: false)
   saved = load_catalog(folder)
   folder.sync()
+  refuse_linked_pages(folder)
 
   var next = copy saved
   plan = next.change_settings(saved.settings.changed_by(changes))

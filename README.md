@@ -97,6 +97,29 @@ The new settings apply at once, but reservations that are already made keep thei
 `--max-runs`, each series that has more runs than that is copied to one. The file may have to grow to
 hold the copies, and never shrinks, though later batches use the room that they left.
 
+### Backing up and restoring
+A store's two files, `catalog` and `pages`, belong together. Always copy or move the whole folder, and
+never put one file, or both, into a store that's there already. A catalog with another moment's pages
+can pass `check`, and then lose readings to the next batch.
+
+This backs up a store that's in use, to a folder that doesn't exist yet. `flock` makes batches wait
+until the copy is made, and without it the copy can be damaged.
+
+    $ flock -s barn cp -r barn/. bak && sync
+    $ histories check bak
+
+Don't make a snapshot by hard links, as `cp -al` and `rsync --link-dest` can, since both stores would
+have one file of pages and neither could be changed. If you have one, remove it, or copy it as above
+and then remove it.
+
+To restore, copy the backup, and move the copy into the store's place:
+
+    $ cp -r bak new && sync && histories check new
+    $ mv -T barn old && mv -T new barn
+
+A command that was running or waiting by then finishes in `old`, and one that starts between the two
+moves finds no store. So afterward, `merge` every export since the backup, including theirs.
+
 ## How it works
 A page is 4,096 bytes, or 256 readings. A new series gets a slot of 32 readings on a shared page,
 and moves to a run of its own when that's full. A run has room for `--reserve-days` more at the
@@ -212,6 +235,7 @@ rewrites.
   placement, on a simulated disk. Real kills are tried too.
 - What each command does to both stores when its own is moved, relinked or removed before any of its
   file operations, or is given a second hard link then.
+- That the backup shown above is intact, while merges run.
 - Which gap is chosen, that a series stays put while its readings fit, that a shared page's free slots
   are all found, the text of `list` and `stats`, and commands that run at the same time.
 - Drawn merges are compared with a plain model: their counts, their conflicts, lines that repeat each

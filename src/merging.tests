@@ -1,4 +1,5 @@
 // These tests run `merge` through the real main, on a simulated machine.
+import time
 import server/scenarios { CommandResult, run_command, write_file }
 import ./helpers {
   add_lines, contents_of, disk_error, failure, flip_bit, history, lines, run_failing, store_files,
@@ -173,5 +174,44 @@ test "a skipped line doesn't even decide which series is placed first" with scen
       "b 2019-01-01T00:00:00Z -\n" + lines("a", 0, 1) + lines("b", 0, 1),
     )
     expect succeed("list db").stdout.contains("pages=0:0 reserved=0\nb ")
+  })
+}
+
+test "a reading that was stored while the machine's clock was a year fast can be withdrawn"
+    with scenarios {
+  with_store("", () => {
+    today = Clock.now()
+    next_year = "bella {time.Timestamp.of(today + 24h * 365)}"
+    add_lines("bella {time.Timestamp.of(today - 2h)} 11\ndaisy {time.Timestamp.of(today - 2h)} 9\n")
+    before = succeed("list db").stdout
+    scenarios.move_clock(24h * 365)
+    add_lines("{next_year} 12\n")
+    scenarios.move_clock(24h * -365)
+    expect succeed("list db").stdout.contains("daisy idle")
+
+    expect run_command("merge db --replace", input: "{next_year} -\n")
+      == CommandResult { stderr: "added 0, replaced 0, withdrew 1, skipped 0, made 1 move\n" }
+    expect succeed("list db").stdout == before.replace("pages=0:0", "pages=0:2")
+    add_lines("bella {time.Timestamp.of(today)} 12\n")
+  })
+}
+
+test "only a withdrawal may be in the future, and only with --replace" with scenarios {
+  in_future = "the time is more than a day in the future"
+  with_store("", () => {
+    add_lines("bella 2026-01-01T06:00:00Z 11.5\ndaisy 2026-01-01T06:10:00Z 9\n")
+    expect run_command(
+      "merge db --replace",
+      input: "bella 2999-01-01T06:00:00Z -\nrosie 9999-12-31T23:59:59Z -\ndaisy 2026-01-01T18:10:00Z 9.5\n",
+    ) == CommandResult { stderr: "added 1, replaced 0, withdrew 0, skipped 2\n" }
+
+    before = store_files("db")
+    expect run_command(
+      "merge db --replace",
+      input: "bella 2026-01-01T06:00:00Z -\nbella 2999-01-01T06:00:00Z {each("12", "x")}\n",
+    ) == failure(1, "line 2: {in_future}")
+    expect run_command(each("merge db", "add db"), input: "bella 2999-01-01T06:00:00Z -\n")
+      == failure(1, "line 1: {in_future}")
+    expect store_files("db") == before
   })
 }

@@ -34,6 +34,13 @@ pub fn Edits.add_line(edit self, line: [u8], line_number: Int, now: Moment) {
   claim line.last() == '\n' or identical(self, old self)
   claim @may_replace == old @may_replace
 
+  // A withdrawal is never refused for being in the future.
+  claim if fails LineError.in_future {
+    any parse_line(_, _) returned found {
+      found is some(parsed) and not (@may_replace and parsed.value_text == "-")
+    }
+  }
+
   parsed = parse_line(line, now) else return
   value = if @may_replace and parsed.value_text == "-" { none } else { some(parsed.value()) }
   edit by_time = @by_series.get_or_insert(parsed.name, Map())

@@ -1,3 +1,5 @@
+import time
+
 fn parse(lines: [Str], may_replace: Bool) -> Edits {
   var edits = Edits.new(may_replace)
   for i, line in lines { edits.add_line("{line}\n", i + 1, Moment.epoch()) }
@@ -36,4 +38,25 @@ test "two lines that disagree are refused, even if readings may be replaced" {
     ["bella 1970-01-01T06:00:00Z {first}", "bella 1970-01-01T06:00:00Z {second}"],
     may_replace: true,
   ) fails LineError.conflict
+}
+
+// From 1970 to the end of the year 9999.
+type Second = Int where 0 <= it <= 253_402_300_799
+
+test "whatever the machine's clock says, a withdrawal is taken, and a value at most a day ahead" (
+  taken_at: Second,
+  now: Second,
+) {
+  (at, clock) = (Moment.from_seconds(taken_at), Moment.from_seconds(now))
+  (may_replace, value) = (each(false, true), each("-", "1", "-1"))
+  line = "bella {time.Timestamp.of(at)} {value}\n"
+  var edits = Edits.new(may_replace)
+  if may_replace and value == "-" {
+    edits.add_line(line, 1, clock)
+    expect edits.by_series["bella"] == Map.of_pairs([(at, Edit { value: none, line_number: 1 })])
+  } else if taken_at - now > 86_400 {
+    expect edits.add_line(line, 1, clock) fails LineError.in_future
+  } else if value != "-" {
+    expect edits.add_line(line, 1, clock) succeeds
+  }
 }

@@ -29,6 +29,7 @@
 17. A command never harms another store, even one that's moved into its store's place or that shares
     its pages.
 18. Nothing is stored from an export whose size or modification time changed while it was read.
+19. Whether a reading can be withdrawn never depends on the machine's clock.
 
 ## Other rules
 - A reading is a time and one number, so a cow's yield and her temperature are two series.
@@ -40,7 +41,7 @@
   several damaged series, it names the one that the batch mentions first.
 - Two lines of a merge that withdraw the same reading agree. A withdrawal and a value don't.
 - A reading that's more than a day ahead of the machine's clock is refused, since it would shut its
-  series to every true reading until that date.
+  series to every true reading until that date. So is a `-` that far ahead, except with `--replace`.
 - A series is idle when it has received nothing while the store's clock moved on by `--idle-days`.
   That clock is the time of the store's newest reading, even during a replay, so a store that was
   switched off for a month has no idle series. A series that's being filled with readings older than

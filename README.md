@@ -82,6 +82,9 @@ The value `-` withdraws a reading, and a series that's left with none is gone. T
 that disagree are refused, even with `--replace`. So is a line at or before the last reading of a
 damaged series, with exit 4.
 
+A value that's more than a day ahead of the machine's clock is refused, but a withdrawal never is. So
+a reading that was stored while that clock was fast can be withdrawn once it's right.
+
 ### Changing the settings
 A cow is dry for 60 days, so by default she goes idle before every calving. This keeps her active,
 and reserves room for a year:
@@ -175,6 +178,7 @@ rewrites.
   file has no other hard link.
 - `add` and `merge` store nothing unless two looks at their input, before its first read and after its
   last, gave the same answer. That those see the file's size and modification time is only tested.
+- With `--replace`, a line whose value is `-` is never refused for being in the future.
 - A line that reaches the parser without a newline adds nothing to the batch.
 
 **Proved, of reading**

@@ -89,13 +89,19 @@ pub fn Batch.sort_by_rank(edit self, ranks: Map<Text, Int>) {
 // U+200D aren't among them, since some languages need those to spell a name.
 fn is_invisible(c: Char) -> Bool { c is '\u{ad}' | '\u{200b}' | '\u{2060}' | '\u{feff}' }
 
-// A line whose name and time have been checked. Its value is still text, since a merge allows `-`.
+// A line whose name and time have been parsed. Its value is still text, since a merge allows `-`.
 pub data Line { name: Str, time: Moment, value_text: Str }
 
-pub fn Line.value(self) -> F64 { @value_text.to_float() else fail LineError.bad_value }
+// Only a line that stores a value is compared with the machine's clock. A withdrawal isn't, since
+// its reading may have been stored while that clock was wrong.
+pub fn Line.reading(self, now: Moment) -> Reading {
+  if @time > now + max_time_ahead { fail LineError.in_future }
+  value = @value_text.to_float() else fail LineError.bad_value
+  Reading { time: @time, value }
+}
 
 // Takes a line as it arrived, with its ending if it has one. Returns none if it's blank.
-pub fn parse_line(line: [u8], now: Moment) -> Line? {
+pub fn parse_line(line: [u8]) -> Line? {
   decoded = line.utf8()
   if decoded is some(all) and all.is_blank() { return none }  // A byte-order mark counts as blank.
   if line.last() != '\n' { fail LineError.unfinished }
@@ -107,7 +113,6 @@ pub fn parse_line(line: [u8], now: Moment) -> Line? {
   if not name.is_ascii() and name.chars.any(is_invisible) { fail LineError.invisible_in_name }
   if name.chars.any(c => c.is_unsafe_to_print()) { fail LineError.bad_name }
   taken_at = time.parse(time_text) else fail LineError.bad_time
-  if taken_at > now + max_time_ahead { fail LineError.in_future }
   Line { name, time: taken_at, value_text }
 }
 
@@ -115,6 +120,6 @@ pub fn Batch.add_line(edit self, line: [u8], now: Moment) {
   // Only its newline shows that a line is whole.
   claim line.last() == '\n' or identical(self, old self)
 
-  parsed = parse_line(line, now) else return
-  @add(parsed.name, Reading { time: parsed.time, value: parsed.value() })
+  parsed = parse_line(line) else return
+  @add(parsed.name, parsed.reading(now))
 }

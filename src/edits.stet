@@ -36,13 +36,14 @@ pub fn Edits.add_line(edit self, line: [u8], line_number: Int, now: Moment) {
 
   // A withdrawal is never refused for being in the future.
   claim if fails LineError.in_future {
-    any parse_line(_, _) returned found {
+    any parse_line(_) returned found {
       found is some(parsed) and not (@may_replace and parsed.value_text == "-")
     }
   }
 
-  parsed = parse_line(line, now) else return
-  value = if @may_replace and parsed.value_text == "-" { none } else { some(parsed.value()) }
+  parsed = parse_line(line) else return
+  is_withdrawal = @may_replace and parsed.value_text == "-"
+  value = if is_withdrawal { none } else { some(parsed.reading(now).value) }
   edit by_time = @by_series.get_or_insert(parsed.name, Map())
   first = by_time.get_or_insert(parsed.time, Edit { value, line_number })
   if first.value != value { fail LineError.conflict }

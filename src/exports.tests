@@ -51,6 +51,7 @@ fn start_again() {
 
 test "wherever an export changes, one version is taken whole or it's refused as changed"
     with scenarios {
+  set_time_limit(120s)
   (rewrite, is_moved_in) = (each(Rewrite.all), each(false, true))
   command = each("add db in", "merge db in --replace")
   with_store("", () => {

@@ -4,6 +4,9 @@
 - May `pages` or `catalog` be a symbolic link to another file inside the store's folder? That file
   could be another store's (rule 17), so every command refuses it with 3, as it does a link that leads
   out. No command makes one. The store's own path may be a link.
+- Does rule 17 have to cover a restore that moves or copies the two files into the store's own folder
+  while a batch runs? It doesn't today: that takes two steps and no lock, so no check could be sure to
+  see it. README.md warns against it, and shows how to move the whole folder.
 
 ## Rules that must always hold
 1. A series reads back complete and in order, whenever a move was killed.

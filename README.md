@@ -144,6 +144,10 @@ rename. So a kill leaves nothing to recover. This assumes that a power cut doesn
 that a write wasn't changing. If a disk does that, the series' checksum reports it. The settings are
 in the catalog, and `set` saves them and its moves by the same steps.
 
+A command opens the folder once and does everything through it. So if the store is moved, or a link
+to it is switched, the command finishes on the store that it began with. Neither of the two files may
+be a symbolic link.
+
 With 5,000 cows milked for six years (33 million readings), the file was 1.1 times the size of its
 readings, a day's batch took 0.2 s and a cow's history read in 10 ms. Each command loads the whole
 catalog, which is about 120 bytes for each series, and each batch rewrites it. A batch, or a series
@@ -209,6 +213,8 @@ rewrites.
 - They assume that the file holds what was written to it and nothing else changes it, that a sync
   makes writes durable, and that the catalog is replaced whole. They put the calls in a safe order,
   but have no model of a power cut.
+- They assume that nothing replaces the files inside a store's folder during a command, and nothing
+  checks that.
 - They cover what each command does once it's started. That a command line starts the right command
   on the right store is only tested. So is every exit code, even that a failure doesn't exit with 0.
 - Those about readings start from the parsed batch and end at the bytes that are read. Splitting the

@@ -95,8 +95,8 @@
 - Commands that are waiting together may run in any order. They act one at a time, and each sees all
   that was acknowledged before it started. Arriving readers can't hold off a batch or a `set` for ever.
 - A command stays with the folder that `STORE` led to when it opened the store, even if that's moved.
-  `add` and `merge` open it once they've read their input. If the folder is removed before the command
-  is done with it, it exits with 3.
+  `add` and `merge` open it once they've read their input. A command that can't finish because the
+  folder has been removed exits with 3.
 - Another hard link to the file of pages is reported after a bad line or a damaged catalog, and before
   anything else, even if the command would have changed nothing. A command that has already passed
   that check finishes, and leaves the new link's store intact. A link to the catalog alone is allowed.

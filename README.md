@@ -120,8 +120,8 @@ To restore, copy the backup, and move the copy into the store's place:
     $ cp -r bak new && sync && histories check new
     $ mv -T barn old && mv -T new barn
 
-A command that was running or waiting by then finishes in `old`, and one that starts between the two
-moves finds no store. So afterward, `merge` every export since the backup, including theirs.
+A command that had opened the store by then, even to wait for it, finishes in `old`. One that comes
+between the two moves finds no store. So afterward, `merge` every export since the backup.
 
 ## How it works
 A page is 4,096 bytes, or 256 readings. A new series gets a slot of 32 readings on a shared page,

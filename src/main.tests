@@ -77,6 +77,44 @@ test "each further run costs a jump, until a move joins them" with scenarios {
   })
 }
 
+// Three readings a day from the start of 2026, as `read` prints them.
+fn milkings(from: Int, to: Int) -> List<Text> {
+  List.filled_by(to - from, i => {
+    taken_at = Moment.from_seconds(1_767_225_600) + 8h * (from + i)
+    "{time.Timestamp.of(taken_at)} {8 + (from + i) % 7}.5\n"
+  })
+}
+
+fn export_of(name: Str, from: Int, to: Int) -> Text {
+  milkings(from, to).map(reading => "{name} {reading}").join("")
+}
+
+test "a second run costs a jump until set moves it, and an odd name, time and value read back"
+    with scenarios {
+  with_store("--reserve-days 1", () => {
+    odd = "-7 2026-03-25T02:00:00.123456+02:00 -0\n"
+    write_file("export", export_of("bella", 0, 250) + export_of("daisy", 0, 250) + odd)
+    expect run_command("add db export")
+      == CommandResult { stderr: "added 501 readings to 3 series, started 3 runs\n" }
+    expect run_command("add db", input: export_of("bella", 250, 260))
+      == CommandResult { stderr: "added 10 readings to 1 series, started 1 run\n" }
+    expect run_command("read db bella")
+      == CommandResult { stdout: milkings(0, 260).join(""), stderr: "260 readings, 1 jump\n" }
+
+    expect run_command("set db --max-runs 1")
+      == CommandResult { stderr: "saved the settings, made 1 move\n" }
+    expect succeed("list db").stdout == """
+      -7 active readings=1 last=2026-03-25T00:00:00.123456Z pages=2:0 reserved=0
+      bella active readings=260 last=2026-03-28T08:00:00Z pages=4-5 reserved=0
+      daisy active readings=250 last=2026-03-25T00:00:00Z pages=1 reserved=0
+
+      """
+    expect run_command("read db -- -7")
+      == CommandResult { stdout: "2026-03-25T00:00:00.123456Z 0\n", stderr: "1 reading, 0 jumps\n" }
+    expect run_command("check db") == CommandResult { stderr: "every series is intact\n" }
+  })
+}
+
 test "list and stats show an idle reservation, until a batch takes it" with scenarios {
   with_store("", () => {
     add_lines(lines("c", 0, 3) + lines("b", 0, 3) + lines("a", 0, 600))

@@ -1,7 +1,7 @@
 import ./batch { Batch }
-import ./catalog { Settings }
 import ./layout { Transfer }
 import ./readings { Reading }
+import ./settings { Settings }
 
 type Small = Int where 1 <= it <= 12
 

@@ -1,7 +1,6 @@
 // What the store knows about each series, and how a batch changes it. Nothing here touches a file.
 // Adding a batch returns the writes that have to be done before the new catalog is saved.
 import bytes { Bytes }
-import cli
 import crc
 import ./batch { Arrivals, Batch }
 import ./growth
@@ -9,41 +8,8 @@ import ./layout { Cells, Layout, Placement, Run, Span, Transfer, cells_of, page_
 import ./pace { Pace }
 import ./placing { Request }
 import ./readings { Reading, cell_bytes, encoded }
+import ./settings { Settings }
 import ./space { Space }
-
-pub type Positive = Int where it >= 1, "has to be at least 1"
-
-// These are chosen when a store is made, and `set` changes them.
-pub data Settings {
-  max_runs: Positive = 4,        // the most runs that one series may occupy
-  reserve_days: Positive = 180,  // reserve room for this many days at a series' recent pace
-  idle_days: Positive = 30,      // a series is idle after this many days without a reading
-}
-
-pub Settings is cli.Cli
-
-// A setting that's left out keeps its value.
-pub data SettingChanges {
-  max_runs: Positive?,      // the most runs that one series may occupy; any with more are moved
-  reserve_days: Positive?,  // reserve room for this many days at a series' recent pace
-  idle_days: Positive?,     // a series is idle after this many days without a reading
-}
-  where max_runs is not none or reserve_days is not none or idle_days is not none,
-    "give at least one of --max-runs, --reserve-days and --idle-days"
-
-pub SettingChanges is cli.Cli
-
-pub fn Settings.changed_by(self, changes: SettingChanges) -> Settings {
-  claim result.max_runs == (changes.max_runs else @max_runs)
-  claim result.reserve_days == (changes.reserve_days else @reserve_days)
-  claim result.idle_days == (changes.idle_days else @idle_days)
-
-  Settings {
-    max_runs: changes.max_runs else @max_runs,
-    reserve_days: changes.reserve_days else @reserve_days,
-    idle_days: changes.idle_days else @idle_days,
-  }
-}
 
 pub data Series {
   layout: Layout,

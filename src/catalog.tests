@@ -5,6 +5,7 @@ import ./helpers { db }
 import ./audit
 import ./layout { Span, page_cells }
 import ./readings { Reading, cell_bytes }
+import ./settings { Positive }
 import ./store { StoreError }
 
 // A catalog, with a file in memory and a plain list of what each series should hold.

@@ -5,12 +5,13 @@ import io
 import system
 import time
 import ./batch { Batch, LineError }
-import ./catalog { Catalog, Late, SettingChanges, Settings }
+import ./catalog { Catalog, Late }
 import ./edits { Edits }
 import ./merging { Conflict }
 import ./pages
 import ./readings { cell_bytes }
 import ./reports
+import ./settings { SettingChanges, Settings }
 import ./store { Findings, StoreError }
 
 // Keeps many growing series, each in a few contiguous runs of pages.

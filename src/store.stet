@@ -11,12 +11,13 @@ import file_details
 import io
 import ./audit
 import ./batch { Batch }
-import ./catalog { Catalog, Plan, SettingChanges, Settings }
+import ./catalog { Catalog, Plan }
 import ./edits { Edits }
 import ./merging { Merge }
 import ./pages { Fetched }
 import ./read_back { has_added, is_intact, stored }
 import ./readings { Reading, cell_bytes }
+import ./settings { SettingChanges, Settings }
 
 const magic = "histories 1\n"
 pub const pages_name = "pages"

@@ -4,10 +4,12 @@ import bytes { Bytes }
 import crc
 import ./batch { Arrivals, Batch }
 import ./growth
-import ./layout { Cells, Layout, Placement, Run, Span, Transfer, cells_of, page_cells }
+import ./layout { Cells, Layout, Placement, Run, Span, page_cells }
 import ./pace { Pace }
 import ./placing { Request }
-import ./readings { Reading, cell_bytes, encoded }
+import ./plan { Plan, Step }
+import ./readings { cell_bytes }
+import ./revision { Revision }
 import ./settings { Settings }
 import ./space { Space }
 
@@ -94,88 +96,6 @@ pub type Catalog {
   claim every _, one in @series { one.layout.runs.size <= @settings.max_runs }
 
 pub Catalog is Bytes { is_saved = true }
-
-// What a batch or a `set` does to one series. `cells` are the new readings.
-pub data Step { placement: Placement, transfer: Transfer, cells: List<u8> }
-pub data Plan { steps: List<Step> = [], reclaimed: Int = 0 }
-
-// Its target has just enough cells for the readings that move and the new ones.
-pub spec fn Step.is_balanced(self) -> Bool {
-  cells_of(@transfer.target).size * cell_bytes
-    == cells_of(@transfer.source).size * cell_bytes + @cells.size
-}
-
-// Once this step is written, `now` has the readings of `was` and then the arrivals, and no others.
-pub spec fn Step.appends(self, arrivals: Arrivals, was: History, now: History) -> Bool {
-  @cells == encoded(arrivals.readings)
-    and @transfer.leads(was.cells, now.cells)
-    and now.cells.size == was.cells.size + arrivals.readings.size
-    and now.checksum == crc.crc32_of(was.checksum, @cells)
-}
-
-// The plan has a step for each series in the batch, which appends that series' readings. Every
-// other series keeps its cells and its checksum, and none is lost or made up.
-pub spec fn Plan.adds(self, batch: Batch, was: Catalog, now: Catalog) -> Bool {
-  @steps.size == batch.by_series.size
-    and (every step in @steps { step.is_balanced() })
-    and (every name, arrivals in batch.by_series {
-      any step in @steps { step.appends(arrivals, was.history(name), now.history(name)) }
-    })
-    and every name: Text {
-      now.series.has(name) == (was.series.has(name) or batch.by_series.has(name))
-        and (batch.by_series.has(name) or now.history(name) == was.history(name))
-    }
-}
-
-// Once this step is written, `now` has the readings of `was` in other cells, and no others.
-pub spec fn Step.moves(self, was: History, now: History) -> Bool {
-  @cells.is_empty()
-    and cells_of(@transfer.source) == was.cells
-    and cells_of(@transfer.target) == now.cells
-    and now.checksum == was.checksum
-}
-
-// Each series keeps its cells and its checksum, or has a step that moves it.
-pub spec fn Plan.only_moves(self, was: Catalog, now: Catalog) -> Bool {
-  (every step in @steps { step.is_balanced() }) and every name: Text {
-    now.history(name) == was.history(name)
-      or any step in @steps { step.moves(was.history(name), now.history(name)) }
-  }
-}
-
-// This is what a plan has to do to be committed.
-pub spec fn Plan.stores(self, batch: Batch, was: Catalog, now: Catalog) -> Bool {
-  @adds(batch, was, now) or batch.by_series.is_empty() and @only_moves(was, now)
-}
-
-// What a merge asks of the catalog. A series that changes at or before its last reading can't be
-// written in place, so it's dropped, and any readings that it still has come again in the batch.
-pub data Revision {
-  batch: Batch = Batch.new(),
-  dropped: Set<Text> = Set(),
-  only_corrected: Set<Text> = Set(),  // These gain no reading, and so don't become active.
-}
-
-pub spec fn Revision.readings_after(self, name: Str, was: [Reading]) -> [Reading] {
-  if @dropped.has(name) { @batch.readings_of(name) } else { was + @batch.readings_of(name) }
-}
-
-pub spec fn Revision.omits(self, name: Str) -> Bool {
-  not @dropped.has(name) and @batch.readings_of(name).is_empty()
-}
-
-pub spec fn Revision.treats_alike(self, name: Str, other: Revision) -> Bool {
-  @dropped.has(name) == other.dropped.has(name)
-    and identical(@batch.readings_of(name), other.batch.readings_of(name))
-}
-
-// Would it append a reading that isn't after the series' last?
-pub spec fn Revision.is_late(self, name: Str, catalog: Catalog) -> Bool {
-  not @dropped.has(name)
-    and catalog.last_time(name) is some(last)
-    and @batch.readings_of(name).first() is some(first)
-    and first.time <= last
-}
 
 // A batch has a reading that isn't after `last`, the latest that's stored in its series.
 pub data Late { name: Text, last: Moment }

@@ -1,9 +1,10 @@
 // Compares a merge's edits with the store, and decides what has to be written. It only reads.
-import ./catalog { Catalog, Revision }
+import ./catalog { Catalog }
 import ./changes { Change }
 import ./edits { Edit, Edits, is_merged }
 import ./read_back { is_intact, reads_as }
 import ./readings { Reading, rise }
+import ./revision { Revision }
 import ./store { Snapshot }
 
 // How many lines did each thing.

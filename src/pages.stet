@@ -1,8 +1,8 @@
 // The file of pages. It has only cells: the catalog says whose they are.
 import io
-import ./catalog { Step }
 import ./image { byte_at, bytes_at, contents }
 import ./layout { Cells, Span, cells_of }
+import ./plan { Step }
 import ./readings { cell_bytes }
 
 const chunk_cells = 1 << 16  // A megabyte is copied or cleared at a time.

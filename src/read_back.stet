@@ -2,12 +2,14 @@
 // image of the file of pages. `store.add` claims it of the real writes. Nothing here is compiled.
 import crc
 import ./batch { Batch }
-import ./catalog { Catalog, Plan, Revision, Step }
+import ./catalog { Catalog }
 import ./checksums
 import ./image { byte_at, contents }
 import ./layout { cells_of }
 import ./pages
-import ./readings { Reading, cell_bytes, encoded, rise }
+import ./plan { Plan }
+import ./readings { Reading, encoded, rise }
+import ./revision { Revision }
 
 // What reading the series gives.
 pub spec fn stored(catalog: Catalog, held: [u8], name: Str) -> [u8] {

@@ -1,9 +1,10 @@
 // The text that the commands print about a batch, a read and a store.
 import time
-import ./catalog { Catalog, Plan, Series }
+import ./catalog { Catalog, Series }
 import ./layout { Run, page_cells, slot_cells }
 import ./merging { Merge }
 import ./pages { Fetched }
+import ./plan { Plan }
 import ./readings { cell_bytes }
 
 fn count_of(count: Int, noun: Str) -> Text { count.with_noun(noun, "{noun}s") }

@@ -11,10 +11,11 @@ import file_details
 import io
 import ./audit
 import ./batch { Batch }
-import ./catalog { Catalog, Plan }
+import ./catalog { Catalog }
 import ./edits { Edits }
 import ./merging { Merge }
 import ./pages { Fetched }
+import ./plan { Plan }
 import ./read_back { has_added, is_intact, stored }
 import ./readings { Reading, cell_bytes }
 import ./settings { SettingChanges, Settings }

@@ -2,9 +2,10 @@
 // written, so a bug in placing readings stops the program and leaves the store as it was.
 part proofs/audit
 
-import ./catalog { Catalog, Series }
+import ./catalog { Catalog }
 import ./layout { Run, Span, page_cells }
 import ./plan { Plan, Step }
+import ./series { Series }
 
 spec fn are_apart(a: Span, b: Span) -> Bool {
   a.start + a.size <= b.start or b.start + b.size <= a.start

@@ -1,88 +1,16 @@
 // What the store knows about each series, and how a batch changes it. Nothing here touches a file.
 // Adding a batch returns the writes that have to be done before the new catalog is saved.
 import bytes { Bytes }
-import crc
 import ./batch { Arrivals, Batch }
 import ./growth
-import ./layout { Cells, Layout, Placement, Run, Span, page_cells }
-import ./pace { Pace }
+import ./layout { Cells, Placement, Run, Span, page_cells }
 import ./placing { Request }
 import ./plan { Plan, Step }
 import ./readings { cell_bytes }
 import ./revision { Revision }
+import ./series { History, Series, idle_reserve_nothing }
 import ./settings { Settings }
 import ./space { Space }
-
-pub data Series {
-  layout: Layout,
-  pace: Pace,
-  checksum: u32,      // the CRC-32 of all of its cells in order, which a move doesn't change
-  active_at: Moment,  // when it last received a reading, by the store's clock
-}
-
-// All that reading a series depends on: the cell of each reading, oldest first, and their checksum.
-pub spec data History { cells: List<Int>, checksum: u32 }
-
-pub spec fn Series.history(self) -> History {
-  History { cells: @layout.cells(), checksum: @checksum }
-}
-
-fn Series.new(start: Moment) -> Series {
-  Series { layout: Layout.new(), pace: Pace.new(start), checksum: 0, active_at: start }
-}
-
-// Takes note of readings that arrive while the store's clock is at `clock`. If they're older than
-// that, the series is being filled in, and counts as active now.
-fn Series.observe(edit self, arrivals: Arrivals, clock: Moment) {
-  claim @layout == old @layout and @checksum == old @checksum
-  claim @active_at == max(arrivals.last_time(), clock)
-  claim @pace.last_time() == max((old @pace).last_time(), arrivals.last_time())
-
-  // A new series' pace already has its first reading.
-  for i, reading in arrivals.readings {
-    invariant @pace.last_time()
-      == if i == 0 {
-        (old @pace).last_time()
-      } else {
-        max((old @pace).last_time(), arrivals.readings[i - 1].time)
-      }
-
-    if reading.time > @pace.last_time() { @pace.observe(reading.time) }
-  }
-
-  @active_at = max(arrivals.last_time(), clock)
-}
-
-fn Series.append(edit self, arrivals: Arrivals, placement: Placement) -> Step {
-  claim @active_at == old @active_at and @pace == old @pace
-  claim @layout.runs.last() is some(last)
-    and last.used >= arrivals.readings.size - (old @layout).room()
-  claim every cell: Int {
-    if (old @layout).gains_page_of(cell, placement)
-        or placement is not :relocate(_) and (old @layout).has_page_of(cell) {
-      @layout.has_page_of(cell)
-    }
-  }
-
-  claim result.appends(arrivals, (old self).history(), @history())
-  claim @layout.room() == (old @layout).room_after(arrivals.readings.size, placement)
-
-  cells = arrivals.encode()
-  @checksum = crc.crc32(@checksum, cells)
-  Step { placement, transfer: @layout.append(arrivals.readings.size, placement), cells }
-}
-
-pub fn Series.is_idle(self, clock: Moment, settings: Settings) -> Bool {
-  claim result == (clock.micros() - @active_at.micros() >= settings.idle_days * 86_400_000_000)
-
-  (clock - @active_at) / 24h >= settings.idle_days
-}
-
-spec fn idle_reserve_nothing(series: Map<Text, Series>, clock: Moment, settings: Settings) -> Bool {
-  every _, one in series {
-    not (one.is_idle(clock, settings) and one.layout.has_empty_page())
-  }
-}
 
 const before_any_reading = Moment.from_seconds(-100_000_000_000)
 
@@ -706,28 +634,6 @@ fn reclaim(
   freed
 }
 
-// Returns how many cells that freed.
-fn Series.give_back_if_idle(
-  edit self,
-  clock: Moment,
-  settings: Settings,
-  edit space: Space,
-) -> Int {
-  claim if @is_idle(clock, settings) { not @layout.has_empty_page() } else { self == old self }
-
-  if not @is_idle(clock, settings) { return 0 }
-  span = @layout.trim() else return 0
-  space.give_back(span)
-  span.size
-}
-
-// Only where the series is has changed. If it's active, it has as much room as before.
-spec fn Series.is_kept_from(self, was: Series, clock: Moment, settings: Settings) -> Bool {
-  @pace == was.pace
-    and @active_at == was.active_at
-    and (was.is_idle(clock, settings) or @layout.room() == was.layout.room())
-}
-
 // A series that has more runs than the new settings allow is moved to one.
 pub fn Catalog.change_settings(edit self, settings: Settings) -> Plan {
   claim @settings == settings and @clock == old @clock and @end >= old @end
@@ -818,18 +724,6 @@ fn Catalog.make_room_to_move(
   if has_reclaimed or space.best_fit(@series[name].layout.size()) is not none { return freed }
   has_reclaimed = true
   freed + reclaim(edit @series, @clock, settings, edit space)
-}
-
-// The series takes its reservation along.
-fn Series.move_to_one_run(edit self, edit space: Space) -> Step {
-  claim result.moves((old self).history(), @history()) and result.is_balanced()
-  claim @pace == old @pace and @active_at == old @active_at
-  claim @layout.runs.size == 1 and @layout.room() == (old @layout).room()
-  claim space.end >= old space.end
-  claim if (old space).has_gap_of((old @layout).size()) { space.end == old space.end }
-
-  span = placing.take_run(@layout.size(), edit space)
-  Step { placement: :relocate(span), transfer: @layout.relocate(span, count: 0), cells: [] }
 }
 
 fn Catalog.refuse_late(self, batch: Batch) {

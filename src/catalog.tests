@@ -1,3 +1,4 @@
+import crc
 import io
 import random
 import system { FakeDisk }

@@ -1,9 +1,10 @@
 // The writes that have to be done before a new catalog is saved, and what they achieve.
 import crc
 import ./batch { Arrivals, Batch }
-import ./catalog { Catalog, History }
+import ./catalog { Catalog }
 import ./layout { Placement, Transfer, cells_of }
 import ./readings { cell_bytes, encoded }
+import ./series { History }
 
 // What a batch or a `set` does to one series. `cells` are the new readings.
 pub data Step { placement: Placement, transfer: Transfer, cells: List<u8> }

@@ -1,11 +1,12 @@
 // The text that the commands print about a batch, a read and a store.
 import time
-import ./catalog { Catalog, Series }
+import ./catalog { Catalog }
 import ./layout { Run, page_cells, slot_cells }
 import ./merging { Merge }
 import ./pages { Fetched }
 import ./plan { Plan }
 import ./readings { cell_bytes }
+import ./series { Series }
 
 fn count_of(count: Int, noun: Str) -> Text { count.with_noun(noun, "{noun}s") }
 

@@ -12,6 +12,7 @@ import ./placing { Request }
 import ./plan { Plan, Step }
 import ./readings { cell_bytes }
 import ./revision { Revision }
+import ./room { Room }
 import ./series { History, Series, idle_reserve_nothing }
 import ./settings { Settings }
 import ./space { Space }

@@ -61,9 +61,9 @@ pub fn Catalog.add(edit self, batch: Batch) -> Plan {
   }
 
   @refuse_late(batch)
-  spec saved = self
+  room = Room.left_by(self)
   @observe(batch)
-  @append_all(batch, Space.around(@runs(), @end), [], proof_only(saved))
+  @append_all(batch, room)
 }
 
 fn Catalog.refuse_late(self, batch: Batch) {

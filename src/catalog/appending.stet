@@ -15,28 +15,38 @@ spec fn Catalog.leaves_alone(self, name: Str, was: Catalog) -> Bool {
   }
 }
 
+// The series has its readings where it had them in `was`, and has lost room only if it's idle.
+spec fn Catalog.has_kept(self, name: Str, was: Catalog) -> Bool {
+  @history(name) == was.history(name) and @leaves_alone(name, was) and @has_not_grown(name, was)
+}
+
+// Placing changes no setting and no time, so it neither wakes a series nor makes one idle.
+spec fn Catalog.has_times_of(self, was: Catalog) -> Bool {
+  @settings == was.settings and @clock == was.clock and every name: Text {
+    @last_time(name) == was.last_time(name) and @active_at(name) == was.active_at(name)
+  }
+}
+
+// What holds between one series' turn and the next. The allocator overlooks no spare page, so if it
+// finds no gap, there's none.
+spec fn Catalog.can_place(self, batch: Batch, room: Room) -> Bool {
+  room.grows_last(@series, @clock, @settings)
+    and room.saved.end <= room.space.end
+    and growth.offers_every_spare_cell(room.space, batch, room.saved, self)
+}
+
 // Places a batch that has been observed. Its claims are the part that `add` and `revise` share.
-fn Catalog.append_all(
-  edit self,
-  batch: Batch,
-  take space: Space,
-  abandoned: [Span],
-  saved: ProofOnly<Catalog>,
-) -> Plan {
-  proved require @end == saved.end and space.end == @end
-  proved require growth.offers_every_spare_cell(space, batch, saved, self)
+fn Catalog.append_all(edit self, batch: Batch, take room: Room) -> Plan {
+  spec saved = (old room).saved
+  proved require @end == room.saved.end and room.space.end == @end and not room.has_reclaimed
+  proved require growth.offers_every_spare_cell(room.space, batch, room.saved, self)
   proved require every name, _ in batch.by_series {
-    @series.has(name) and @has_not_grown(name, saved)
+    @series.has(name) and @has_not_grown(name, room.saved)
   }
 
   claim result.adds(batch, old self, self)
-  claim @settings == old @settings and @end >= old @end and @clock == old @clock
-  claim every name: Text {
-    @last_time(name) == (old self).last_time(name)
-      and @active_at(name) == (old self).active_at(name)
-      and (batch.by_series.has(name) or @leaves_alone(name, old self))
-  }
-
+  claim @has_times_of(old self) and @end >= old @end
+  claim every name: Text { batch.by_series.has(name) or @leaves_alone(name, old self) }
   claim if @end > old @end { idle_reserve_nothing(@series, @clock, @settings) }
   claim if @end > old @end {
     any name, _ in batch.by_series { growth.grew_for(name, @end, batch, saved, self) }
@@ -44,7 +54,7 @@ fn Catalog.append_all(
 
   spec observed = self
   spec var grown_for: Text = ""
-  var steps = List<Step>(), reclaimed: Int? = none
+  var steps = List<Step>()
   order = @placing_order(batch)
   for name in order {
     invariant every step in steps { step.is_balanced() }
@@ -53,43 +63,24 @@ fn Catalog.append_all(
         or any step in steps { step.appends(done, observed.history(other), @history(other)) }
     }
 
+    invariant @has_times_of(observed) and @can_place(batch, room)
     invariant every other: Text {
-      @last_time(other) == observed.last_time(other)
-        and (batch.by_series.has(other) and not _rest.has(other)
-          or @history(other) == observed.history(other))
+      batch.by_series.has(other) and not _rest.has(other) or @has_kept(other, observed)
     }
 
-    invariant if reclaimed is none {
-      space.end == @end
-    } else {
-      idle_reserve_nothing(@series, @clock, @settings)
-    }
-
-    // Placing wakes no series, and takes room only from idle ones.
-    invariant every other: Text {
-      @active_at(other) == observed.active_at(other)
-        and (batch.by_series.has(other) or @leaves_alone(other, observed))
-    }
-
-    // The allocator overlooks no spare page, so if it finds no gap, there's none.
-    invariant growth.offers_every_spare_cell(space, batch, saved, self)
-    invariant every other: Text { not _rest.has(other) or @has_not_grown(other, saved) }
-    invariant if space.end > @end {
+    invariant if room.space.end > @end {
       batch.by_series.has(grown_for)
         and not _rest.has(grown_for)
-        and growth.grew_for(grown_for, space.end, batch, saved, self)
+        and growth.grew_for(grown_for, room.space.end, batch, saved, self)
     }
 
-    spec end_before = space.end
-    arrivals = batch.by_series[name]
-    steps.push(
-      @append(name, arrivals, edit space, edit reclaimed, abandoned, proof_only(batch), saved)
-    )
-    spec grown_for = if space.end > end_before { name } else { grown_for }
+    spec end_before = room.space.end
+    steps.push(@append(name, batch, edit room))
+    spec grown_for = if room.space.end > end_before { name } else { grown_for }
   }
 
-  @end = space.end
-  Plan { steps, reclaimed: reclaimed else 0 }
+  @end = room.space.end
+  Plan { steps, reclaimed: room.reclaimed }
 }
 
 // The series whose readings fit go first. One of them may be idle by the end of the batch, and
@@ -109,57 +100,31 @@ fn Catalog.placing_order(self, batch: Batch) -> Set<Text> {
   order
 }
 
-// Places one series' part of a batch. `reclaimed` is none until reservations have been taken back.
-// Its claims are the steps toward those of `add`, whose batch and starting catalog it's given.
-fn Catalog.append(
-  edit self,
-  name: Str,
-  arrivals: Arrivals,
-  edit space: Space,
-  edit reclaimed: Int?,
-  abandoned: [Span],
-  batch: ProofOnly<Batch>,
-  saved: ProofOnly<Catalog>,
-) -> Step {
-  proved require batch.by_series.has(name)
-    and batch.readings_of(name).size == arrivals.readings.size
-  proved require reclaimed is none or idle_reserve_nothing(@series, @clock, @settings)
-  proved require growth.offers_every_spare_cell(space, batch, saved, self)
-    and saved.end <= space.end
-  proved require @has_not_grown(name, saved)
+// Gives one series room for its part of the batch, and appends that.
+fn Catalog.append(edit self, name: Str, batch: Batch, edit room: Room) -> Step {
+  spec saved = (old room).saved
+  proved require @can_place(batch, room) and @has_not_grown(name, room.saved)
+  claim @can_place(batch, room) and room.space.end >= old room.space.end
+  claim @has_times_of(old self)
+    and every other: Text { other == name or @has_kept(other, old self) }
+  claim result.appends(batch.by_series[name], (old self).history(name), @history(name))
 
-  claim @settings == old @settings and @end == old @end and space.end >= old space.end
-  claim @clock == old @clock
-  claim every other: Text {
-    @active_at(other) == (old self).active_at(other)
-      and (other == name or @leaves_alone(other, old self))
+  // If the file grows, it's for this series. Otherwise it still ends with the one that it grew for.
+  claim if room.space.end > old room.space.end {
+    growth.grew_for(name, room.space.end, batch, saved, self)
   }
 
-  claim result.appends(arrivals, (old self).history(name), @history(name))
   claim every other: Text {
-    @last_time(other) == (old self).last_time(other)
-      and (other == name
-        or @history(other) == (old self).history(other) and @has_not_grown(other, old self))
-  }
-
-  claim if reclaimed is none {
-    old reclaimed is none and space.end == old space.end
-  } else {
-    idle_reserve_nothing(@series, @clock, @settings)
-  }
-
-  claim growth.offers_every_spare_cell(space, batch, saved, self)
-  claim if space.end > old space.end { growth.grew_for(name, space.end, batch, saved, self) }
-  claim every other: Text {
-    if old reclaimed is not none
+    if old room.has_reclaimed
         and other != name
-        and growth.grew_for(other, space.end, batch, saved, old self) {
-      growth.grew_for(other, space.end, batch, saved, self)
+        and growth.grew_for(other, room.space.end, batch, saved, old self) {
+      growth.grew_for(other, room.space.end, batch, saved, self)
     }
   }
 
+  arrivals = batch.by_series[name]
   count = arrivals.readings.size
-  placement = @place(name, count, edit space, edit reclaimed, abandoned, batch, saved)
+  placement = @place(name, count, edit room, proof_only(batch))
   spec placed = self
   spec size = @series[name].layout.suitable_size(count, @settings.max_runs, placement)
   step = @series[name].append(arrivals, placement)
@@ -178,8 +143,8 @@ fn Catalog.append(
     self,
   )
   prove every other: Text {
-    if other != name and growth.grew_for(other, space.end, batch, saved, placed) {
-      growth.grew_for(other, space.end, batch, saved, self)
+    if other != name and growth.grew_for(other, room.space.end, batch, saved, placed) {
+      growth.grew_for(other, room.space.end, batch, saved, self)
     }
   } by {
     spec wanted = growth.suitable_size(other, batch, saved, placed)
@@ -194,38 +159,16 @@ fn Catalog.place(
   edit self,
   name: Str,
   count: Cells,
-  edit space: Space,
-  edit reclaimed: Int?,
-  abandoned: [Span],
+  edit room: Room,
   batch: ProofOnly<Batch>,
-  saved: ProofOnly<Catalog>,
 ) -> Placement {
-  proved require count > 0
-  proved require reclaimed is none or idle_reserve_nothing(@series, @clock, @settings)
-  proved require growth.offers_every_spare_cell(space, batch, saved, self)
-    and saved.end <= space.end
-
-  claim @settings == old @settings
-    and @end == old @end
-    and space.end >= old space.end
+  spec saved = (old room).saved
+  proved require count > 0 and @can_place(batch, room)
+  claim room.grows_last(@series, @clock, @settings) and room.space.end >= old room.space.end
+  claim @has_times_of(old self)
     and @series.has(name)
-  claim old reclaimed is none or identical(self, old self)
-  claim @clock == old @clock
-  claim every other: Text {
-    @active_at(other) == (old self).active_at(other) and @leaves_alone(other, old self)
-  }
-
-  claim every other: Text {
-    @last_time(other) == (old self).last_time(other)
-      and @history(other) == (old self).history(other)
-      and @has_not_grown(other, old self)
-  }
-
-  claim if reclaimed is none {
-    old reclaimed is none and space.end == old space.end
-  } else {
-    idle_reserve_nothing(@series, @clock, @settings)
-  }
+    and every other: Text { @has_kept(other, old self) }
+  claim if old room.has_reclaimed { identical(self, old self) }
 
   // The series gets no run too many, and no reservation if it's idle.
   claim result is not :start_run(_) or @series[name].layout.runs.size < @settings.max_runs
@@ -233,15 +176,15 @@ fn Catalog.place(
     result is :fits or @series[name].layout.room_after(count, result) < page_cells
   }
 
-  claim every cell in 0..space.end {
-    space.is_free(cell)
+  claim every cell in 0..room.space.end {
+    room.space.is_free(cell)
       or not growth.is_spare(cell, batch, saved, self)
       or @series[name].layout.gains_page_of(cell, result)
   }
 
-  claim if space.end > old space.end {
+  claim if room.space.end > old room.space.end {
     had = @series[name].layout
-    had.gains_page_of(space.end - 1, result)
+    had.gains_page_of(room.space.end - 1, result)
       and not growth.has_spare_stretch(
         had.suitable_size(count, @settings.max_runs, result),
         batch,
@@ -251,23 +194,24 @@ fn Catalog.place(
   }
 
   // Each try makes a new request, since this series may be among those that are reclaimed.
-  if @request(name, count).place(edit space) is some(placement) { return placement }
-  if reclaimed is none {
-    reclaimed =
-      space.give_back_all(abandoned) + reclaim(edit @series, @clock, @settings, edit space)
+  if @request(name, count).place(edit room.space) is some(placement) { return placement }
+  if not room.has_reclaimed {
+    room.reclaim(edit @series, @clock, @settings)
     prove every other: Text { @has_not_grown(other, old self) }
     prove every other: Text {
       every cell: Int {
-        if (old self).has_page_of(other, cell) { @has_page_of(other, cell) or space.is_free(cell) }
+        if (old self).has_page_of(other, cell) {
+          @has_page_of(other, cell) or room.space.is_free(cell)
+        }
       }
     }
 
-    prove growth.offers_every_spare_cell(space, batch, saved, self)
-    if @request(name, count).place(edit space) is some(placement) { return placement }
+    prove growth.offers_every_spare_cell(room.space, batch, saved, self)
+    if @request(name, count).place(edit room.space) is some(placement) { return placement }
   }
 
-  spec full = space
-  placement = @request(name, count).place_in_longer_file(edit space)
+  spec full = room.space
+  placement = @request(name, count).place_in_longer_file(edit room.space)
   proof growth.no_gap_means_no_stretch(
     full,
     @series[name].layout.suitable_size(count, @settings.max_runs, placement),
@@ -292,46 +236,4 @@ fn Catalog.request(self, name: Str, count: Cells) -> Request {
     reservation: one.pace.reservation(horizon),
     max_runs: @settings.max_runs,
   }
-}
-
-// Takes back the reservation of every idle series, and returns how many cells that freed. They hold
-// no readings, so the same batch may use them.
-fn reclaim(
-  edit series: Map<Text, Series>,
-  clock: Moment,
-  settings: Settings,
-  edit space: Space,
-) -> Int {
-  claim idle_reserve_nothing(series, clock, settings)
-
-  // No reading loses its cell, and a series that isn't idle loses nothing.
-  claim every name, was in old series {
-    series.get(name) is some(now)
-      and now.history() == was.history()
-      and now.pace == was.pace
-      and now.active_at == was.active_at
-      and (was.is_idle(clock, settings) or now == was)
-  }
-
-  claim every name: Text { series.has(name) == (old series).has(name) }
-
-  // Every page that a series loses is free for the rest of the batch.
-  claim space.end == old space.end
-  claim every cell: Int { space.is_free(cell) or not (old space).is_free(cell) }
-  claim every name, was in old series {
-    series.get(name) is some(now)
-      and now.layout.runs.size == was.layout.runs.size
-      and now.layout.is_shared() == was.layout.is_shared()
-      and every cell: Int {
-        if was.layout.has_page_of(cell) {
-          now.layout.has_page_of(cell) or space.is_free(cell)
-        } else {
-          not now.layout.has_page_of(cell)
-        }
-      }
-  }
-
-  var freed = 0
-  for _, edit one in series { freed += one.give_back_if_idle(clock, settings, edit space) }
-  freed
 }

@@ -23,15 +23,10 @@ pub fn Catalog.change_settings(edit self, settings: Settings) -> Plan {
 
   spec saved = self
   crowded = @series.filter((_, one) => one.layout.runs.size > settings.max_runs)
-  var space = Space.around(@runs(), @end), plan = Plan {}, has_reclaimed = false
+  var room = Room.left_by(self), steps = List<Step>()
   for name, _ in crowded {
-    invariant @clock == saved.clock and @end == saved.end and space.end >= @end
-    invariant if has_reclaimed {
-      idle_reserve_nothing(@series, @clock, settings)
-    } else {
-      space.end == @end
-    }
-
+    invariant @clock == saved.clock and @end == saved.end and room.space.end >= @end
+    invariant room.grows_last(@series, @clock, settings)
     invariant every other: Text { @series.has(other) == saved.series.has(other) }
     invariant every other, was in saved.series {
       @series.get(other) is some(now)
@@ -43,36 +38,30 @@ pub fn Catalog.change_settings(edit self, settings: Settings) -> Plan {
         }
     }
 
-    invariant every step in plan.steps { step.is_balanced() }
+    invariant every step in steps { step.is_balanced() }
     invariant every other, _ in crowded {
-      _rest.has(other)
-        or any step in plan.steps { step.moves(saved.history(other), @history(other)) }
+      _rest.has(other) or any step in steps { step.moves(saved.history(other), @history(other)) }
     }
 
     invariant if crowded.is_empty() {
-      plan.steps.is_empty() and identical(self, saved) and space.end == @end
+      steps.is_empty() and identical(self, saved) and room.space.end == @end
     }
 
-    plan.reclaimed += @make_room_to_move(name, settings, edit space, edit has_reclaimed)
-    plan.steps.push(@series[name].move_to_one_run(edit space))
+    @make_room_to_move(name, settings, edit room)
+    steps.push(@series[name].move_to_one_run(edit room.space))
   }
 
   @settings = settings
-  @end = space.end
-  plan
+  @end = room.space.end
+  Plan { steps, reclaimed: room.reclaimed }
 }
 
 // An idle series gives back its reservation as it moves, and the others do if no gap would hold it.
-// Returns how many cells that freed.
-fn Catalog.make_room_to_move(
-  edit self,
-  name: Str,
-  settings: Settings,
-  edit space: Space,
-  edit has_reclaimed: Bool,
-) -> Int {
-  proved require not has_reclaimed or idle_reserve_nothing(@series, @clock, settings)
-  claim @clock == old @clock and @end == old @end and space.end == old space.end
+fn Catalog.make_room_to_move(edit self, name: Str, settings: Settings, edit room: Room) {
+  proved require room.grows_last(@series, @clock, settings)
+  claim room.grows_last(@series, @clock, settings)
+  claim room.has_reclaimed or room.space.has_gap_of(@series[name].layout.size())
+  claim @clock == old @clock and @end == old @end and room.space.end == old room.space.end
   claim every other: Text { @series.has(other) == (old @series).has(other) }
   claim every other, was in old @series {
     @series.get(other) is some(now)
@@ -81,14 +70,8 @@ fn Catalog.make_room_to_move(
       and now.history() == was.history()
   }
 
-  claim if has_reclaimed {
-    idle_reserve_nothing(@series, @clock, settings)
-  } else {
-    not old has_reclaimed and space.has_gap_of(@series[name].layout.size())
+  room.reclaimed += @series[name].give_back_if_idle(@clock, settings, edit room.space)
+  if not room.has_reclaimed and room.space.best_fit(@series[name].layout.size()) is none {
+    room.reclaim(edit @series, @clock, settings)
   }
-
-  freed = @series[name].give_back_if_idle(@clock, settings, edit space)
-  if has_reclaimed or space.best_fit(@series[name].layout.size()) is not none { return freed }
-  has_reclaimed = true
-  freed + reclaim(edit @series, @clock, settings, edit space)
 }

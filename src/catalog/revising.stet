@@ -66,19 +66,14 @@ pub fn Catalog.revise(edit self, revision: Revision) -> Plan {
   @settle_clock(revision.only_corrected, saved)
 
   // The saved catalog points to the dropped series' room until the switch, so that isn't free.
-  space = Space.around(saved.runs(), @end)
-  prove every cell in 0..@end {
-    space.is_free(cell) or any name, _ in saved.series { saved.has_page_of(name, cell) }
-  }
-
+  room = Room.left_by(saved, @abandoned_reservations(revision.dropped, saved))
   prove every name: Text {
     revision.batch.by_series.has(name)
       or not @series.has(name)
       or every cell: Int { @has_page_of(name, cell) == saved.has_page_of(name, cell) }
   }
 
-  abandoned = @abandoned_reservations(revision.dropped, saved)
-  @append_all(revision.batch, space, abandoned, proof_only(saved))
+  @append_all(revision.batch, room)
 }
 
 // Sets the clock to the newest reading that's left, and lets no series be active after that. Those

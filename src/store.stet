@@ -168,6 +168,57 @@ pub fn create(folder: io.Folder, settings: Settings) {
   save_catalog(folder, Catalog.new(settings))
 }
 
+// A store's saved catalog, and the lock that keeps other commands from replacing it.
+type Locked { catalog: Catalog, lock: io.Lock }
+  claim audit.is_well_formed(@catalog)
+
+fn lock_and_load(folder: io.Folder, shared: Bool) -> Locked {
+  claim never uses files except [lock, load_catalog]
+  claim before load_catalog(from) {
+    identical(from, folder) and lock(folder, shared: shared) returned _
+  }
+
+  claim if succeeds {
+    last load_catalog(from) returned saved
+      and identical(from, folder)
+      and identical(saved, result.catalog)
+  }
+
+  held = lock(folder, shared)
+  Locked { catalog: load_catalog(folder), lock: held }
+}
+
+// `add`, `merge` and `set` all begin with this, and end with `commit`.
+fn begin_change(folder: io.Folder) -> Locked {
+  claim never uses files except [lock_and_load, io.Folder.sync, refuse_linked_pages]
+
+  // The catalog is read and synced under the lock, so no other change can rename it in between.
+  claim before load_catalog(from) {
+    identical(from, folder) and lock(folder, shared: false) returned _
+  }
+
+  claim before io.Folder.sync(_, _) { lock(folder, shared: false) returned _ }
+  claim if succeeds { has_begun(folder, result.catalog) }
+
+  locked = lock_and_load(folder, shared: false)
+
+  // The last change may have been killed just after its rename. That has to be durable before the
+  // pages that it freed are reused, or a power cut could bring back a catalog that points to them.
+  // Syncing the catalog's file wouldn't do, since it's the name that changed.
+  folder.sync()
+  refuse_linked_pages(folder)
+  locked
+}
+
+// The folder has been locked and synced, and `saved` is the catalog that was last loaded from it.
+spec fn has_begun(folder: io.Folder, saved: Catalog) -> Bool {
+  lock(folder, shared: false) returned _
+    and io.Folder.sync(folder, "") returned _
+    and (last load_catalog(from) returned loaded
+      and identical(from, folder)
+      and identical(loaded, saved))
+}
+
 pub fn add(folder: io.Folder, batch: Batch) -> Plan {
   // By the catalog that's saved, every series reads back with its old readings and then its new
   // ones. The file is only read where it isn't written, so `before` is what it held at the start.
@@ -182,36 +233,17 @@ pub fn add(folder: io.Folder, batch: Batch) -> Plan {
   }
 
   claim if succeeds { commit returned _ }
-  claim never uses files except [lock, load_catalog, io.Folder.sync, refuse_linked_pages, commit]
-
-  // What's committed is what `Catalog.add` made of the saved catalog.
-  claim before commit(_, saved, next, plan, _, _) {
-    (last load_catalog returned loaded and identical(loaded, saved))
+  claim never uses files except [begin_change, commit]
+  claim before commit(into, saved, next, plan, _, _) {
+    identical(into, folder)
+      and has_begun(folder, saved)
       and any Catalog.add(made, _) returned planned { identical(made, next) and planned == plan }
   }
 
-  // The last batch may have been killed just after its rename. That has to be durable before the
-  // pages that it freed are reused, or a power cut could bring back a catalog that points to them.
-  // Syncing the catalog's file wouldn't do, since it's the name that changed.
-  claim before commit(into, _, _, _, _, _) {
-    identical(into, folder) and io.Folder.sync(folder, "") returned _
-  }
-
-  // The catalog is read and synced under the lock, so no other batch can rename it in between.
-  claim before load_catalog(from) {
-    identical(from, folder) and lock(folder, shared: false) returned _
-  }
-
-  claim before io.Folder.sync(_, _) { lock(folder, shared: false) returned _ }
-
-  _lock = lock(folder, shared: false)
-  saved = load_catalog(folder)
-  folder.sync()
-  refuse_linked_pages(folder)
-
-  var next = copy saved
+  locked = begin_change(folder)
+  var next = copy locked.catalog
   plan = next.add(batch)
-  commit(folder, saved, next, plan, proof_only(batch), proof_only(saved))
+  commit(folder, locked.catalog, next, plan, proof_only(batch), proof_only(locked.catalog))
   plan
 }
 
@@ -231,24 +263,15 @@ pub fn merge(folder: io.Folder, edits: Edits) -> (Merge, Plan) {
       }
   }
 
-  // It's committed as in `add`: under the lock, after a sync, and sparing the saved readings.
   claim if succeeds { commit returned _ }
-  claim never uses files except [files.read, lock, io.Folder.sync, commit]
-  claim before io.Folder.sync(_, _) { open(folder, shared: false) returned _ }
-  claim before commit(into, saved, _, _, _, _) {
+  claim never uses files except [begin_change, files.read, commit]
+  claim before commit(into, saved, next, plan, _, _) {
     identical(into, folder)
-      and io.Folder.sync(folder, "") returned _
-      and any open(_, _) returned opened { identical(opened.catalog, saved) }
+      and has_begun(folder, saved)
+      and any Catalog.revise(made, _) returned planned { identical(made, next) and planned == plan }
   }
 
-  claim before commit(_, _, next, plan, _, _) {
-    any Catalog.revise(made, _) returned planned { identical(made, next) and planned == plan }
-  }
-
-  snapshot = open(folder, shared: false)
-  folder.sync()
-  refuse_linked_pages(folder)
-
+  snapshot = with_pages(folder, begin_change(folder))
   merged = merging.resolve(edits, snapshot)
   var next = copy snapshot.catalog
   plan = next.revise(merged.revision)
@@ -280,31 +303,20 @@ pub fn set(folder: io.Folder, changes: SettingChanges) -> Plan {
     last load_catalog returned saved and next.settings == saved.settings.changed_by(changes)
   }
 
-  // It's committed as in `add`: under the lock, after a sync, and sparing the saved readings.
   claim if succeeds { commit returned _ }
-  claim never uses files except [lock, load_catalog, io.Folder.sync, refuse_linked_pages, commit]
-  claim before load_catalog(from) {
-    identical(from, folder) and lock(folder, shared: false) returned _
-  }
-
-  claim before io.Folder.sync(_, _) { lock(folder, shared: false) returned _ }
+  claim never uses files except [begin_change, commit]
   claim before commit(into, saved, next, plan, _, _) {
     identical(into, folder)
-      and io.Folder.sync(folder, "") returned _
-      and (last load_catalog returned loaded and identical(loaded, saved))
+      and has_begun(folder, saved)
       and any Catalog.change_settings(made, _) returned planned {
         identical(made, next) and planned == plan
       }
   }
 
-  _lock = lock(folder, shared: false)
-  saved = load_catalog(folder)
-  folder.sync()
-  refuse_linked_pages(folder)
-
-  var next = copy saved
-  plan = next.change_settings(saved.settings.changed_by(changes))
-  commit(folder, saved, next, plan, proof_only(Batch.new()), proof_only(saved))
+  locked = begin_change(folder)
+  var next = copy locked.catalog
+  plan = next.change_settings(locked.catalog.settings.changed_by(changes))
+  commit(folder, locked.catalog, next, plan, proof_only(Batch.new()), proof_only(locked.catalog))
   plan
 }
 
@@ -420,15 +432,28 @@ fn commit(
   save_catalog(folder, next) catch e { fail StoreError.unconfirmed(e) }
 }
 
-// A store that's open for reading. No other command stores a batch until this is dropped.
+// A locked store whose series can be read. No other command changes it until this is dropped.
 pub type Snapshot { pub readonly catalog: Catalog, file: io.File, lock: io.Lock }
   claim audit.is_well_formed(@catalog)
 
 pub spec fn Snapshot.holds(self, held: [u8]) -> Bool { io.holds(@file.name, held) }
 
-pub fn open(folder: io.Folder, shared: Bool = true) -> Snapshot {
+fn with_pages(folder: io.Folder, take locked: Locked) -> Snapshot {
+  claim if succeeds { result.file.name == folder.name_of(pages_name) }
+  claim if succeeds { identical(result.catalog, (old locked).catalog) }
+
+  file = folder.open(pages_name) catch io.Error { reason: :missing, .. } {
+    fail unless_removed(folder, :missing_pages)
+  }
+
+  Locked { catalog, lock: held } = take locked
+  Snapshot { catalog, file, lock: held }
+}
+
+// Opens a store for reading, which other commands may do at the same time.
+pub fn open(folder: io.Folder) -> Snapshot {
   claim before load_catalog(from) {
-    identical(from, folder) and lock(folder, shared: shared) returned _
+    identical(from, folder) and lock(folder, shared: true) returned _
   }
 
   claim if succeeds { result.file.name == folder.name_of(pages_name) }
@@ -436,13 +461,7 @@ pub fn open(folder: io.Folder, shared: Bool = true) -> Snapshot {
     last load_catalog returned saved and identical(saved, result.catalog)
   }
 
-  held = lock(folder, shared)
-  catalog = load_catalog(folder)
-  file = folder.open(pages_name) catch io.Error { reason: :missing, .. } {
-    fail unless_removed(folder, :missing_pages)
-  }
-
-  Snapshot { catalog, file, lock: held }
+  with_pages(folder, lock_and_load(folder, shared: true))
 }
 
 pub fn Snapshot.read(self, name: Str) -> Fetched {

@@ -53,8 +53,3 @@ pub spec fn Plan.only_moves(self, was: Catalog, now: Catalog) -> Bool {
       or any step in @steps { step.moves(was.history(name), now.history(name)) }
   }
 }
-
-// This is what a plan has to do to be committed.
-pub spec fn Plan.stores(self, batch: Batch, was: Catalog, now: Catalog) -> Bool {
-  @adds(batch, was, now) or batch.by_series.is_empty() and @only_moves(was, now)
-}

@@ -34,6 +34,20 @@ pub spec fn keeps_readings(saved: Catalog, before: [u8], after: [u8]) -> Bool {
   }
 }
 
+// Every step of the plan has been written, and the readings of `saved` are all still there.
+pub spec fn carries_out(plan: Plan, saved: Catalog, before: [u8], after: [u8]) -> Bool {
+  keeps_readings(saved, before, after)
+    and every step in plan.steps { pages.is_written(step, before, after) }
+}
+
+// Every series has the readings that it had, and is intact just if it was.
+pub spec fn reads_the_same(saved: Catalog, before: [u8], next: Catalog, after: [u8]) -> Bool {
+  every name: Text {
+    stored(next, after, name) == stored(saved, before, name)
+      and is_intact(next, after, name) == is_intact(saved, before, name)
+  }
+}
+
 // Every series has its old readings and then the batch's, and is intact just if it was.
 pub spec fn has_added(
   batch: Batch,
@@ -67,38 +81,6 @@ pub spec fn has_revised(
   }
 }
 
-pub proof fn adding_revises(revision: Revision, saved: Catalog, kept: Catalog, next: Catalog) {
-  require every name: Text {
-    if revision.dropped.has(name) {
-      not kept.series.has(name)
-    } else {
-      kept.series.get(name) == saved.series.get(name)
-    }
-  }
-
-  require every name: Text {
-    next.last_time(name)
-      == (revision.batch.readings_of(name).last()?.time else kept.last_time(name))
-  }
-
-  claim every before: List<u8> {
-    every after: List<u8> {
-      if has_added(revision.batch, kept, before, next, after) {
-        has_revised(revision, saved, before, next, after)
-      }
-    }
-  }
-
-  prove every name: Text {
-    every was: List<Reading> {
-      encoded(was + revision.batch.readings_of(name))
-        == encoded(was) + encoded(revision.batch.readings_of(name))
-    }
-  } by {
-    readings.encoded_of_joined(was, revision.batch.readings_of(name))
-  }
-}
-
 // Until the catalog is switched, every series reads as it did, whatever has been written elsewhere.
 pub proof fn survives_a_kill(saved: Catalog, before: [u8], after: [u8], name: Str) {
   require keeps_readings(saved, before, after)
@@ -106,7 +88,7 @@ pub proof fn survives_a_kill(saved: Catalog, before: [u8], after: [u8], name: St
 }
 
 // Once every step is written, the new catalog reads the old readings and then the new ones.
-pub proof fn survives_the_switch(
+proof fn survives_the_switch(
   plan: Plan,
   batch: Batch,
   saved: Catalog,
@@ -114,9 +96,7 @@ pub proof fn survives_the_switch(
   before: [u8],
   after: [u8],
 ) {
-  require plan.stores(batch, saved, next)
-  require keeps_readings(saved, before, after)
-  require every step in plan.steps { pages.is_written(step, before, after) }
+  require plan.adds(batch, saved, next) and carries_out(plan, saved, before, after)
   claim has_added(batch, saved, before, next, after)
 
   prove every name: Text {
@@ -138,6 +118,82 @@ pub proof fn survives_the_switch(
         ) is some(i) {
       step = plan.steps[i]
       image.contents_of_joined(after, saved.history(name).cells, cells_of(step.transfer.target))
+    }
+  }
+}
+
+// The rest say what comes of carrying out the plan of an `add`, of a `merge` and of a `set`.
+pub proof fn adding_appends(plan: Plan, batch: Batch, saved: Catalog, next: Catalog) {
+  require plan.adds(batch, saved, next)
+  claim every before: List<u8> {
+    every after: List<u8> {
+      if carries_out(plan, saved, before, after) { has_added(batch, saved, before, next, after) }
+    }
+  } by {
+    if carries_out(plan, saved, before, after) {
+      survives_the_switch(plan, batch, saved, next, before, after)
+    }
+  }
+}
+
+// `kept` is the saved catalog without the series that the merge drops.
+pub proof fn adding_revises(
+  plan: Plan,
+  revision: Revision,
+  saved: Catalog,
+  kept: Catalog,
+  next: Catalog,
+) {
+  require plan.adds(revision.batch, kept, next)
+  require every name: Text {
+    if revision.dropped.has(name) {
+      not kept.series.has(name)
+    } else {
+      kept.series.get(name) == saved.series.get(name)
+    }
+  }
+
+  require every name: Text {
+    next.last_time(name)
+      == (revision.batch.readings_of(name).last()?.time else kept.last_time(name))
+  }
+
+  claim every before: List<u8> {
+    every after: List<u8> {
+      if carries_out(plan, saved, before, after) {
+        has_revised(revision, saved, before, next, after)
+      }
+    }
+  }
+
+  prove every before: List<u8> {
+    every after: List<u8> {
+      if carries_out(plan, saved, before, after) {
+        has_added(revision.batch, kept, before, next, after)
+      }
+    }
+  } by {
+    if carries_out(plan, saved, before, after) {
+      prove keeps_readings(kept, before, after)
+      survives_the_switch(plan, revision.batch, kept, next, before, after)
+    }
+  }
+
+  prove every name: Text {
+    every was: List<Reading> {
+      encoded(was + revision.batch.readings_of(name))
+        == encoded(was) + encoded(revision.batch.readings_of(name))
+    }
+  } by {
+    readings.encoded_of_joined(was, revision.batch.readings_of(name))
+  }
+}
+
+pub proof fn moving_keeps(plan: Plan, saved: Catalog, next: Catalog) {
+  require plan.only_moves(saved, next)
+  claim every before: List<u8> {
+    every after: List<u8> {
+      if carries_out(plan, saved, before, after) { reads_the_same(saved, before, next, after) }
     }
   }
 }

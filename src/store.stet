@@ -16,7 +16,7 @@ import ./edits { Edits }
 import ./merging { Merge }
 import ./pages { Fetched }
 import ./plan { Plan }
-import ./read_back { has_added, is_intact, stored }
+import ./read_back { has_added, is_intact, reads_the_same, stored }
 import ./readings { Reading, cell_bytes }
 import ./settings { SettingChanges, Settings }
 
@@ -219,22 +219,26 @@ spec fn has_begun(folder: io.Folder, saved: Catalog) -> Bool {
       and identical(loaded, saved))
 }
 
+// The file of pages went from one image to the other, by the writes so far. It's only read where it
+// isn't written, so `before` is what it held at the start.
+spec fn pages_went(folder: io.Folder, before: [u8], after: [u8]) -> Bool {
+  io.holds(folder.name_of(pages_name), before) and pages.is_left_by_writes(before, after)
+}
+
 pub fn add(folder: io.Folder, batch: Batch) -> Plan {
   // By the catalog that's saved, every series reads back with its old readings and then its new
-  // ones. The file is only read where it isn't written, so `before` is what it held at the start.
+  // ones.
   claim before save_catalog(_, next) {
     last load_catalog returned saved and every before: List<u8> {
       every after: List<u8> {
-        if io.holds(folder.name_of(pages_name), before) and pages.is_left_by_writes(before, after) {
-          has_added(batch, saved, before, next, after)
-        }
+        if pages_went(folder, before, after) { has_added(batch, saved, before, next, after) }
       }
     }
   }
 
   claim if succeeds { commit returned _ }
   claim never uses files except [begin_change, commit]
-  claim before commit(into, saved, next, plan, _, _) {
+  claim before commit(into, saved, next, plan) {
     identical(into, folder)
       and has_begun(folder, saved)
       and any Catalog.add(made, _) returned planned { identical(made, next) and planned == plan }
@@ -243,7 +247,8 @@ pub fn add(folder: io.Folder, batch: Batch) -> Plan {
   locked = begin_change(folder)
   var next = copy locked.catalog
   plan = next.add(batch)
-  commit(folder, locked.catalog, next, plan, proof_only(batch), proof_only(locked.catalog))
+  proof read_back.adding_appends(plan, batch, locked.catalog, next)
+  commit(folder, locked.catalog, next, plan)
   plan
 }
 
@@ -254,8 +259,7 @@ pub fn merge(folder: io.Folder, edits: Edits) -> (Merge, Plan) {
       and last merging.resolve returned merged
       and every before: List<u8> {
         every after: List<u8> {
-          if io.holds(folder.name_of(pages_name), before)
-              and pages.is_left_by_writes(before, after) {
+          if pages_went(folder, before, after) {
             merging.is_faithful(merged.revision, edits, saved, before)
               and read_back.has_revised(merged.revision, saved, before, next, after)
           }
@@ -265,7 +269,7 @@ pub fn merge(folder: io.Folder, edits: Edits) -> (Merge, Plan) {
 
   claim if succeeds { commit returned _ }
   claim never uses files except [begin_change, files.read, commit]
-  claim before commit(into, saved, next, plan, _, _) {
+  claim before commit(into, saved, next, plan) {
     identical(into, folder)
       and has_begun(folder, saved)
       and any Catalog.revise(made, _) returned planned { identical(made, next) and planned == plan }
@@ -276,23 +280,18 @@ pub fn merge(folder: io.Folder, edits: Edits) -> (Merge, Plan) {
   var next = copy snapshot.catalog
   plan = next.revise(merged.revision)
   spec kept = snapshot.catalog.without(merged.revision.dropped)
-  proof read_back.adding_revises(merged.revision, snapshot.catalog, kept, next)
-  commit(folder, snapshot.catalog, next, plan, proof_only(merged.revision.batch), proof_only(kept))
+  proof read_back.adding_revises(plan, merged.revision, snapshot.catalog, kept, next)
+  commit(folder, snapshot.catalog, next, plan)
   (merged, plan)
 }
 
-// It's committed like a batch with no readings, so the settings switch together with any moves.
+// The settings are in the catalog, so they switch together with any moves.
 pub fn set(folder: io.Folder, changes: SettingChanges) -> Plan {
   // By the catalog that's saved, every series reads back as it did.
   claim before save_catalog(_, next) {
     last load_catalog returned saved and every before: List<u8> {
       every after: List<u8> {
-        if io.holds(folder.name_of(pages_name), before) and pages.is_left_by_writes(before, after) {
-          every name: Text {
-            stored(next, after, name) == stored(saved, before, name)
-              and is_intact(next, after, name) == is_intact(saved, before, name)
-          }
-        }
+        if pages_went(folder, before, after) { reads_the_same(saved, before, next, after) }
       }
     }
   }
@@ -305,7 +304,7 @@ pub fn set(folder: io.Folder, changes: SettingChanges) -> Plan {
 
   claim if succeeds { commit returned _ }
   claim never uses files except [begin_change, commit]
-  claim before commit(into, saved, next, plan, _, _) {
+  claim before commit(into, saved, next, plan) {
     identical(into, folder)
       and has_begun(folder, saved)
       and any Catalog.change_settings(made, _) returned planned {
@@ -316,30 +315,20 @@ pub fn set(folder: io.Folder, changes: SettingChanges) -> Plan {
   locked = begin_change(folder)
   var next = copy locked.catalog
   plan = next.change_settings(locked.catalog.settings.changed_by(changes))
-  commit(folder, locked.catalog, next, plan, proof_only(Batch.new()), proof_only(locked.catalog))
+  proof read_back.moving_keeps(plan, locked.catalog, next)
+  commit(folder, locked.catalog, next, plan)
   plan
 }
 
-// The plan adds `batch` to `kept`, which is the saved catalog without any series that a merge
-// drops. For `set`, the batch is empty, and the plan only moves series.
-fn commit(
-  folder: io.Folder,
-  saved: Catalog,
-  next: Catalog,
-  plan: Plan,
-  batch: ProofOnly<Batch>,
-  kept: ProofOnly<Catalog>,
-) {
-  proved require audit.is_well_formed(saved) and plan.stores(batch, kept, next)
-  proved require every name, one in kept.series { saved.series.get(name) == one }
+// Writes the plan, and then switches from the catalog `saved` to `next`.
+fn commit(folder: io.Folder, saved: Catalog, next: Catalog, plan: Plan) {
+  proved require audit.is_well_formed(saved) and every step in plan.steps { step.is_balanced() }
 
-  // This is the first claim of `add`, and the only use of `batch` and `kept`.
+  // The lemmas in read_back.stet lead from this to the first claim of each caller.
   claim before save_catalog(_, _) {
     every before: List<u8> {
       every after: List<u8> {
-        if io.holds(folder.name_of(pages_name), before) and pages.is_left_by_writes(before, after) {
-          has_added(batch, kept, before, next, after)
-        }
+        if pages_went(folder, before, after) { read_back.carries_out(plan, saved, before, after) }
       }
     }
   }
@@ -419,13 +408,8 @@ fn commit(
   prove every io.File.resize(_, size) returned _ { size == saved.end * cell_bytes }
   prove every before: List<u8> {
     every after: List<u8> {
-      if io.holds(file.name, before) and pages.is_left_by_writes(before, after) {
-        has_added(batch, kept, before, next, after)
-      }
+      if pages_went(folder, before, after) { read_back.carries_out(plan, saved, before, after) }
     }
-  } by {
-    prove read_back.keeps_readings(saved, before, after)
-    read_back.survives_the_switch(plan, batch, kept, next, before, after)
   }
 
   file.sync()

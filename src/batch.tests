@@ -1,3 +1,5 @@
+import time
+
 fn parse(lines: [Str]) -> Batch {
   now = time.parse("2026-03-01T00:00:00Z") else panic("a valid time")
   var batch = Batch.new()

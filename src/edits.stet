@@ -1,5 +1,5 @@
 // What the lines of a merge ask for. They may come in any order of time, and may repeat each other.
-import ./batch { LineError, parse_line }
+import ./parsing { LineError, parse_line }
 import ./readings { Reading, rise }
 
 // The value that a series should have at some time, or none if it should have no reading then.

@@ -66,28 +66,28 @@ spec fn was_opened_at(folder: io.Folder, path: Path) -> Bool {
   any store.open_folder(at, _) returned opened { at == path and identical(opened, folder) }
 }
 
-fn add(folder: Path, file: Path?) {
+fn add(store_path: Path, input_path: Path?) {
   // A batch is acknowledged only once it's stored.
   claim if succeeds { store.add returned _ }
   claim before io.print_error(_) { store.add returned _ }
-  claim before store.add(into, _) { was_opened_at(into, folder) and read_lines returned _ }
+  claim before store.add(into, _) { was_opened_at(into, store_path) and read_lines returned _ }
 
   // This comes first, so that slow input doesn't hold the lock.
   var batch = Batch.new()
-  read_lines(file, (line, _) => batch.add_line(line, Clock.now()))
-  plan = store.add(store.open_folder(folder, to_edit: true), batch)
+  read_lines(input_path, (line, _) => batch.add_line(line, Clock.now()))
+  plan = store.add(store.open_folder(store_path, to_edit: true), batch)
   io.print_error(reports.batch_summary(plan))
 }
 
-fn merge(folder: Path, file: Path?, may_replace: Bool) {
+fn merge(store_path: Path, input_path: Path?, may_replace: Bool) {
   claim if succeeds { store.merge returned _ }
   claim before io.print_error(_) { store.merge returned _ }
-  claim before store.merge(into, _) { was_opened_at(into, folder) and read_lines returned _ }
+  claim before store.merge(into, _) { was_opened_at(into, store_path) and read_lines returned _ }
   claim before store.merge(_, edits) { edits.may_replace == may_replace }
 
   var edits = Edits.new(may_replace)
-  read_lines(file, (line, number) => edits.add_line(line, number, Clock.now()))
-  (merged, plan) = store.merge(store.open_folder(folder, to_edit: true), edits)
+  read_lines(input_path, (line, number) => edits.add_line(line, number, Clock.now()))
+  (merged, plan) = store.merge(store.open_folder(store_path, to_edit: true), edits)
   io.print_error(reports.merge_summary(merged, plan))
 }
 
@@ -187,14 +187,15 @@ fn run(command: Command) {
   }
 
   match command {
-    :init(folder, settings) => store.create(io.Folder.open_or_create(folder.path()), settings)
-    :set(folder, changes) => set(store.open_folder(folder.path(), to_edit: true), changes)
-    :add(folder, file) => add(folder.path(), file?.path())
-    :merge(folder, file, options) => merge(folder.path(), file?.path(), options.replace)
-    :read(folder, name) => read(store.open_folder(folder.path()), name)
-    :list(folder) => print_report(store.open_folder(folder.path()), reports.listing)
-    :stats(folder) => print_report(store.open_folder(folder.path()), reports.stats)
-    :check(folder) => check(store.open_folder(folder.path()))
+    :init(store_arg, settings) => store.create(io.Folder.open_or_create(store_arg.path()), settings)
+    :set(store_arg, changes) => set(store.open_folder(store_arg.path(), to_edit: true), changes)
+    :add(store_arg, input_arg) => add(store_arg.path(), input_arg?.path())
+    :merge(store_arg, input_arg, options) =>
+      merge(store_arg.path(), input_arg?.path(), options.replace)
+    :read(store_arg, name) => read(store.open_folder(store_arg.path()), name)
+    :list(store_arg) => print_report(store.open_folder(store_arg.path()), reports.listing)
+    :stats(store_arg) => print_report(store.open_folder(store_arg.path()), reports.stats)
+    :check(store_arg) => check(store.open_folder(store_arg.path()))
   }
 }
 

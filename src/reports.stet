@@ -10,24 +10,31 @@ import ./series { Series }
 
 fn count_of(count: Int, noun: Str) -> Text { count.with_noun(noun, "{noun}s") }
 
-// The plan starts a rewritten series like a new one, but to the user that's a move.
-fn describe_placements(plan: Plan, rewritten: Int) -> Text {
-  var extended = 0, started = -rewritten, moved = rewritten
+// What a plan does to make room.
+data Work { extended: Int = 0, started: Int = 0, moved: Int = 0, reclaimed_pages: Int }
+
+fn Work.of(plan: Plan) -> Work {
+  var work = Work { reclaimed_pages: plan.reclaimed / page_cells }
   for step in plan.steps {
     match step.placement {
       :fits => {}
-      :extend(_) => extended += 1
-      :start_run(_) => started += 1
-      :relocate(_) => moved += 1
+      :extend(_) => work.extended += 1
+      :start_run(_) => work.started += 1
+      :relocate(_) => work.moved += 1
     }
   }
 
+  work
+}
+
+// Returns the end of a summary, as in ", started 2 runs, made 1 move".
+fn Work.describe(self) -> Text {
   var summary = ""
   for (verb, count, noun) in [
-    ("extended", extended, "run"),
-    ("started", started, "run"),
-    ("made", moved, "move"),
-    ("reclaimed", plan.reclaimed / page_cells, "page"),
+    ("extended", @extended, "run"),
+    ("started", @started, "run"),
+    ("made", @moved, "move"),
+    ("reclaimed", @reclaimed_pages, "page"),
   ] {
     if count > 0 { summary.add(", {verb} {count_of(count, noun)}") }
   }
@@ -38,19 +45,22 @@ fn describe_placements(plan: Plan, rewritten: Int) -> Text {
 pub fn batch_summary(plan: Plan) -> Text {
   added = plan.steps.sum(step => step.cells.size / cell_bytes)
   "added {count_of(added, "reading")} to {plan.steps.size.with_commas()} series"
-    + describe_placements(plan, rewritten: 0)
+    + Work.of(plan).describe()
 }
 
 pub fn merge_summary(merged: Merge, plan: Plan) -> Text {
   Merge { revision, tally } = merged
+
+  // The plan starts a rewritten series like a new one, but to the user that's a move.
   rewritten = revision.dropped.count(name => revision.batch.by_series.has(name))
+  var work = Work.of(plan)
+  work.started -= rewritten
+  work.moved += rewritten
   "added {tally.added}, replaced {tally.replaced}, withdrew {tally.withdrawn}, "
-    + "skipped {tally.skipped}{describe_placements(plan, rewritten)}"
+    + "skipped {tally.skipped}{work.describe()}"
 }
 
-pub fn set_summary(plan: Plan) -> Text {
-  "saved the settings{describe_placements(plan, rewritten: 0)}"
-}
+pub fn set_summary(plan: Plan) -> Text { "saved the settings{Work.of(plan).describe()}" }
 
 pub fn read_summary(fetched: Fetched) -> Text {
   "{count_of(fetched.cells.size / cell_bytes, "reading")}, {count_of(fetched.jumps, "jump")}"

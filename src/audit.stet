@@ -1,5 +1,6 @@
-// Checks on the allocator's work, which share none of its code. They run before each batch is
-// written, so a bug in placing readings stops the program and leaves the store as it was.
+// Checks on the allocator's work, which share none of its code. They run before an `add`, a `merge`
+// or a `set` writes anything, so a bug in placing or moving readings stops the program and leaves
+// the store as it was. `is_sound` also checks each catalog that's loaded.
 part proofs/audit
 
 import ./catalog { Catalog }

@@ -51,6 +51,8 @@ pub spec fn lead_to(changes: [Change], stored: [Reading], merged: [Reading]) -> 
   }
 }
 
+// No proof calls this lemma or the next, since each is a result in itself. This one holds the terms
+// above to `is_merged`, which is worded without them, so a slip in one of them shows up here.
 pub proof fn carry_out_the_edits(
   changes: [Change],
   was: [Reading],

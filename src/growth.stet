@@ -1,5 +1,6 @@
 // When a batch may make the file longer, in terms of the catalogs before and after it, and not of
-// the allocator's own record of what's free. `Catalog.add` claims it. Nothing here is compiled.
+// the allocator's own record of what's free. `Catalog.add` and `Catalog.revise` claim it, for `add`
+// and `merge`. Nothing here is compiled.
 import ./batch { Batch }
 import ./catalog { Catalog }
 import ./layout { in_pages }

@@ -1,5 +1,6 @@
 // The first rule, that a series reads back complete and in order, in terms of a catalog and an
-// image of the file of pages. `store.add` claims it of the real writes. Nothing here is compiled.
+// image of the file of pages. `add`, `merge` and `set` in store.stet claim it of the real writes.
+// Nothing here is compiled.
 import crc
 import ./batch { Batch }
 import ./catalog { Catalog }

@@ -1,8 +1,8 @@
-// The free room in the file, while one batch is placed. It's worked out from the runs each time and
-// never saved, so a crash can't leak room.
+// The free room in the file, during one `add`, `merge` or `set`. It's worked out from the runs each
+// time and never saved, so a crash can't leak room.
 //
 // Room that a series moves out of isn't added back. The saved catalog still points there until the
-// batch is committed, so only the next batch may use it.
+// change is committed, so only a later command may use it.
 import sorted { SortedMap }
 import ./layout { Cells, Run, Span, page_cells, slot_cells }
 

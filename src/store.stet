@@ -1,7 +1,8 @@
 // A store is a folder with two files: `pages` has the readings, and `catalog` says where they are.
 //
-// A batch only writes to cells in which the saved catalog has no reading. It syncs them, and then
-// replaces the catalog in one rename. So wherever it's killed, there's nothing to recover.
+// A change, which is an `add`, a `merge` or a `set`, only writes to cells in which the saved
+// catalog has no reading. It syncs them, and then replaces the catalog in one rename. So wherever
+// it's killed, there's nothing to recover.
 //
 // A command opens the folder once and does everything through it, since its path may come to lead
 // to another store at any moment.

@@ -3,7 +3,7 @@ import file_details
 import io
 import system { FileTime }
 import server/scenarios { CommandResult, run_command, write_file }
-import ./helpers { failure, on_disk, run_disturbed, store_files, succeed, with_store }
+import ./helpers { StoreFiles, failure, on_disk, run_disturbed, store_files, succeed, with_store }
 
 fn milking(day: Int, value: Str) -> Text {
   List.filled_by(300, i => "cow-{1000 + i} 2026-01-0{day}T06:00:00Z {value}\n").join("")
@@ -41,7 +41,7 @@ fn Rewrite.carry_out(self, is_moved_in: Bool) {
 }
 
 // What a command said, and the files that it left.
-type Outcome = (CommandResult, (List<u8>, List<u8>))
+type Outcome = (CommandResult, StoreFiles)
 
 fn start_again() {
   on_disk(() => io.remove_tree("db"))

@@ -1,7 +1,7 @@
 import io
 import sim
 import time
-import server/scenarios { CommandResult, main_host, read_file_bytes, run_command, write_file }
+import server/scenarios { CommandResult, main_host, run_command, write_file }
 import ./main
 
 // A series' readings are numbered from 0, and there are three a day. Each value is unique to its
@@ -47,16 +47,22 @@ pub fn with_store(options: Str, scene: fn()) {
 // The folder of the store that most tests use, for those that call its functions directly.
 pub fn db() -> io.Folder { io.Folder.open_or_create("db") }
 
-pub fn contents_of(path: Str) -> List<u8> { read_file_bytes(path) else panic("{path} exists") }
-
-pub fn flip_bit(path: Str, at: Int) {
-  var contents = contents_of(path)
-  contents[at] ^= 1
-  write_file(path, contents)
+// Unlike `read_file_bytes`, this finds a file by any of its links.
+fn contents_of(folder: Str, name: Str) -> List<u8> {
+  main_host().run_function(() => io.read("./{folder}/{name}") catch error { panic("{error}") })
 }
 
-pub fn store_files(folder: Str) -> (List<u8>, List<u8>) {
-  (contents_of("{folder}/catalog"), contents_of("{folder}/pages"))
+pub data StoreFiles { catalog: List<u8>, pages: List<u8> }
+
+pub fn store_files(folder: Str) -> StoreFiles {
+  StoreFiles { catalog: contents_of(folder, "catalog"), pages: contents_of(folder, "pages") }
+}
+
+// Damages one of the files of the store `db`.
+pub fn flip_bit(name: Str, at: Int) {
+  var contents = contents_of("db", name)
+  contents[at] ^= 1
+  write_file("db/{name}", contents)
 }
 
 pub const disk_error = "\"db/pages\": the system reported an error"

@@ -1,8 +1,8 @@
 // These tests run the real main on a simulated machine.
 import server/scenarios { CommandResult, remove_file, run_command, write_file }
 import ./helpers {
-  add_lines, contents_of, db, disk_error, failure, flip_bit, history, lines, run_failing,
-  store_files, succeed, with_store,
+  add_lines, db, disk_error, failure, flip_bit, history, lines, run_failing, store_files, succeed,
+  with_store,
 }
 
 const store_commands: List<Text> = [
@@ -196,7 +196,7 @@ test "a damaged series is never printed, even after a move, and the others still
   with_store("", () => {
     add_lines(lines("a", 0, 2) + lines("b", 0, 2))
     expect run_command("check db") == CommandResult { stderr: "every series is intact\n" }
-    flip_bit("db/pages", each(0, 15, 31))
+    flip_bit("pages", each(0, 15, 31))
     if each(false, true) { add_lines(lines("a", 2, 100)) }
     expect run_command("read db a") == failure(4, "the series a is damaged")
     expect succeed("read db b").stdout == history("b", 2)
@@ -209,9 +209,9 @@ test "damage anywhere in the catalog stops every command" (position: u16, cut: B
     with scenarios {
   with_store("", () => {
     add_lines(lines("a", 0, 40))
-    catalog = contents_of("db/catalog")
+    catalog = store_files("db").catalog
     at = Int(position) % catalog.size
-    if cut { write_file("db/catalog", catalog[..at]) } else { flip_bit("db/catalog", at) }
+    if cut { write_file("db/catalog", catalog[..at]) } else { flip_bit("catalog", at) }
     for command in store_commands {
       expect run_command(command) == failure(4, "the catalog is damaged or missing")
     }
@@ -222,7 +222,7 @@ test "a file of pages that was cut short isn't added to, and what's left still r
     with scenarios {
   with_store("", () => {
     add_lines(lines("a", 0, 2) + lines("b", 0, 40))
-    write_file("db/pages", contents_of("db/pages")[..4100])
+    write_file("db/pages", store_files("db").pages[..4100])
     expect succeed("read db a").stdout == history("a", 2)
     expect run_command("read db b") == failure(4, "the series b is damaged")
     cut_short = "the file of pages has been cut short"
@@ -250,10 +250,10 @@ test "whatever the damage, check exits with 4 and names just the series that can
   counts = [("a", 2), ("b", 300), ("c", 30), ("d", 100)]
   with_store("", () => {
     for (name, count) in counts { add_lines(lines(name, 0, count)) }
-    size = contents_of("db/pages").size
-    if harm.flipped_at is some(at) { flip_bit("db/pages", Int(at) % size) }
+    size = store_files("db").pages.size
+    if harm.flipped_at is some(at) { flip_bit("pages", Int(at) % size) }
     if harm.cut_at is some(at) {
-      write_file("db/pages", contents_of("db/pages")[..Int(at) % size])
+      write_file("db/pages", store_files("db").pages[..Int(at) % size])
     }
 
     if harm.is_removed { remove_file("db/pages") }
@@ -375,7 +375,7 @@ test "a series that was stored under an invisible name still reads, but takes no
     expect succeed("list db").stdout.starts_with("{name} active readings=1 ")
     expect succeed("read db {name}").stdout == "1970-01-01T00:00:00Z 7\n"
     _ = succeed("check db")
-    flip_bit("db/pages", 0)
+    flip_bit("pages", 0)
     expect run_command("check db").stdout == "{name}\n"
   })
 }
@@ -383,7 +383,7 @@ test "a series that was stored under an invisible name still reads, but takes no
 test "check goes on past a series that the disk won't read" with scenarios {
   with_store("", () => {
     add_lines(lines("a", 0, 2) + lines("b", 0, 2) + lines("c", 0, 2))
-    flip_bit("db/pages", 1024)
+    flip_bit("pages", 1024)
     expect run_failing("check db", ["Disk.read_at, 1"]) == CommandResult {
       ..failure(4, "found damage in 1 series; couldn't read 1 series: {disk_error}"),
       stdout: "a\nc\n",
@@ -422,14 +422,14 @@ test "whatever the disk refuses, check names just the series that didn't read ba
     ] {
       ailment = ailments.series[i]
       reads += runs
-      if ailment.is_changed { flip_bit("db/pages", first_byte) }
+      if ailment.is_changed { flip_bit("pages", first_byte) }
       if ailment.is_refused { refused.push("Disk.read_at, {reads}") }
       if ailment.is_changed and not ailment.is_refused { damaged += 1 }
       if ailment.is_changed or ailment.is_refused { names.add("{name}\n") }
     }
 
     // The last byte holds no reading, so only the file's size shows this cut.
-    contents = contents_of("db/pages")
+    contents = store_files("db").pages
     if ailments.is_cut_short { write_file("db/pages", contents[..contents.size - 1]) }
     is_cut_seen = ailments.is_cut_short and not ailments.is_size_refused
     calls = if ailments.is_size_refused { refused + ["Disk.size, 1"] } else { refused }

@@ -152,12 +152,12 @@ fn Model.set_at_random(edit self, edit rng: random.Rng) {
     options.add(" --{name} {@settings[name]}")
   }
 
-  size_before = store_files("db").1.size
+  size_before = store_files("db").pages.size
   for folder in ["db", "twin"] {
     expect run_command("set {folder}{options}").exit_code == if options == "" { 2 } else { 0 }
   }
 
-  @expect_in_store(has_grown: store_files("db").1.size > size_before)
+  @expect_in_store(has_grown: store_files("db").pages.size > size_before)
 }
 
 test "merges do what the model does, and skipped lines and repeats do nothing" (seed: u64)
@@ -171,7 +171,7 @@ test "merges do what the model does, and skipped lines and repeats do nothing" (
       delivery = Delivery.draw(edit rng)
       option = if delivery.may_replace { "--replace" } else { "" }
       lines = delivery.lines()
-      size_before = store_files("db").1.size
+      size_before = store_files("db").pages.size
       found = run_command("merge db {option}", input: as_input(lines))
       match model.merge(lines, delivery.may_replace) {
         :conflict(line_number) => {
@@ -191,7 +191,7 @@ test "merges do what the model does, and skipped lines and repeats do nothing" (
       }
 
       expect store_files("db") == store_files("twin")
-      model.expect_in_store(has_grown: store_files("db").1.size > size_before)
+      model.expect_in_store(has_grown: store_files("db").pages.size > size_before)
     }
   })
 }

@@ -2,8 +2,8 @@
 import time
 import server/scenarios { CommandResult, run_command, write_file }
 import ./helpers {
-  add_lines, contents_of, disk_error, failure, flip_bit, history, lines, run_failing, store_files,
-  succeed, with_store,
+  add_lines, disk_error, failure, flip_bit, history, lines, run_failing, store_files, succeed,
+  with_store,
 }
 
 fn conflict(line_number: Int, reading: Str, stored: Str, given: Str) -> CommandResult {
@@ -98,7 +98,7 @@ test "a bad line is reported first, then damage, and then the first conflict" wi
   )
   with_store("", () => {
     add_lines(lines("a", 0, 2) + lines("b", 0, 2) + lines("c", 0, 2))
-    flip_bit("db/pages", 1024)
+    flip_bit("pages", 1024)
     before = store_files("db")
     expect run_command("merge db", input: conflicts + more) == expected
     expect store_files("db") == before
@@ -117,7 +117,7 @@ test "a negative value that's cut off after its sign withdraws nothing" with sce
 test "a damaged series takes only later readings, and stays damaged" with scenarios {
   with_store("", () => {
     add_lines(lines("a", 1, 3) + lines("b", 1, 3))
-    flip_bit("db/pages", each(0, 15, 31))
+    flip_bit("pages", each(0, 15, 31))
     for line in [lines("a", 0, 1), lines("a", 2, 4), "a 2020-01-01T09:00:00Z -\n"] {
       expect run_command("merge db --replace", input: line) == failure(4, "the series a is damaged")
     }
@@ -132,7 +132,7 @@ test "a damaged series takes only later readings, and stays damaged" with scenar
 test "a series that was cut off with the file is named as damaged" with scenarios {
   with_store("", () => {
     add_lines(lines("a", 1, 3))
-    write_file("db/pages", contents_of("db/pages")[..20])
+    write_file("db/pages", store_files("db").pages[..20])
     expect run_command("merge db", input: lines("a", 0, 1)) == failure(4, "the series a is damaged")
   })
 }

@@ -2,7 +2,10 @@
 import file_details
 import io
 import server/scenarios { main_host, run_command, write_file }
-import ./helpers { add_lines, failure, history, lines, on_disk, run_disturbed, succeed, with_store }
+import ./helpers {
+  StoreFiles, add_lines, failure, history, lines, on_disk, run_disturbed, store_files, succeed,
+  with_store,
+}
 
 test "a store that's restored during a batch keeps its readings" with scenarios {
   with_store("", () => {
@@ -22,36 +25,31 @@ test "a store that's restored during a batch keeps its readings" with scenarios 
   })
 }
 
-data Files { catalog: List<u8>?, pages: List<u8>? }
-
-// Unlike `read_file_bytes`, this finds a file by any of its links.
-fn read_if_there(path: Path) -> List<u8>? {
-  main_host().run_function(() => some(io.read(path)) catch error {
-    if error.reason == :missing { none } else { panic("{error}") }
-  })
-}
-
-fn files_in(folder: Str) -> Files {
-  Files { catalog: read_if_there("./{folder}/catalog"), pages: read_if_there("./{folder}/pages") }
+// Returns none if the folder has neither of a store's files.
+fn store_files_if_any(folder: Str) -> StoreFiles? {
+  has_either =
+    ["catalog", "pages"].any(name => main_host().run_function(() => io.exists("./{folder}/{name}")))
+  if has_either { store_files(folder) } else { none }
 }
 
 // Makes a folder with just these files, in place of any that has its name.
-fn lay_out(folder: Str, files: Files) {
+fn lay_out(folder: Str, files: StoreFiles?) {
   on_disk(() => {
     io.remove_tree("./{folder}")
     io.make_folders("./{folder}")
   })
 
-  if files.catalog is some(catalog) { write_file("{folder}/catalog", catalog) }
-  if files.pages is some(pages) { write_file("{folder}/pages", pages) }
+  store = files else return
+  write_file("{folder}/catalog", store.catalog)
+  write_file("{folder}/pages", store.pages)
 }
 
 // Returns a store in which `a` has two runs, and another series lies between them.
-fn store_with(other: Str, count: Int) -> Files {
+fn store_with(other: Str, count: Int) -> StoreFiles {
   _ = succeed("init {other} --reserve-days 1")
   _ = succeed("add {other}", lines("a", 0, 250) + lines(other, 0, count))
   _ = succeed("add {other}", lines("a", 250, 260 + count))
-  files_in(other)
+  store_files(other)
 }
 
 // Each of these writes to the pages of such a store.
@@ -66,7 +64,7 @@ fn write_exports() {
 // removed.
 type Restore = moves | switches_link | removes
 
-fn Restore.prepare(self, first: Files, second: Files) {
+fn Restore.prepare(self, first: StoreFiles?, second: StoreFiles) {
   on_disk(() => for name in ["db", "old"] { io.remove_tree("./{name}") })
   lay_out(if self == :switches_link { "old" } else { "db" }, first)
   lay_out("new", second)
@@ -90,21 +88,20 @@ test "wherever its store is replaced, a command does its whole job on one and sp
   command = each(writers + ["init db", "read db a", "list db", "stats db", "check db"])
   with_store("", () => {
     write_exports()
-    nothing = Files { catalog: none, pages: none }
-    first = if command == "init db" { nothing } else { store_with("b", 1) }
+    first = if command == "init db" { none } else { some(store_with("b", 1)) }
     second = store_with("c", 300)
     lay_out("db", first)
-    (on_first, first_after) = (run_command(command), files_in("db"))
+    (on_first, first_after) = (run_command(command), store_files("db"))
     lay_out("db", second)
-    (on_second, second_after) = (run_command(command), files_in("db"))
+    (on_second, second_after) = (run_command(command), store_files("db"))
 
     is_gone = restore == :removes
     for n in 1..1000 {
       restore.prepare(first, second)
       outcome = run_disturbed(command, n, () => restore.carry_out()) else return
-      found = (outcome, files_in("old"), files_in("db"))
-      expect found == (on_first, if is_gone { nothing } else { first_after }, second)
-        or found == (on_second, if is_gone { nothing } else { first }, second_after)
+      found = (outcome, store_files_if_any("old"), store_files("db"))
+      expect found == (on_first, if is_gone { none } else { some(first_after) }, second)
+        or found == (on_second, if is_gone { none } else { first }, second_after)
         or (is_gone and outcome.exit_code == 3 and found.2 == second)
     }
 
@@ -152,12 +149,12 @@ test "stores that share their pages can be read but not changed, until one is go
 
     expect run_command(command.replace(" db", " {used}")) == linked
     expect readers.map(reader => run_command(reader.replace(" db", " {used}"))) == answers
-    expect files_in("db") == files and files_in("bak") == files
+    expect store_files("db") == files and store_files("bak") == files
 
     on_disk(() => io.remove_tree("./{other}"))
     expect run_command(command.replace(" db", " {used}"))
       == run_command(command.replace(" db", " b"))
-    expect files_in(used) == files_in("b")
+    expect store_files(used) == store_files("b")
   })
 }
 
@@ -173,8 +170,8 @@ test "wherever a snapshot is linked during a command, both stores stay intact" w
       on_disk(() => io.remove_tree("bak"))
       lay_out("db", files)
       outcome = run_disturbed(command, n, () => link_snapshot()) else return
-      expect (outcome, files_in("db")) == (linked, files)
-        or (outcome, files_in("db")) == (done, files_in("b"))
+      expect (outcome, store_files("db")) == (linked, files)
+        or (outcome, store_files("db")) == (done, store_files("b"))
 
       // These would take the room that the command has left, or cut off what it has added.
       for folder in ["db", "bak"] { _ = run_command("add {folder}", input: lines("c", 0, 300)) }

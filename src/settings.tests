@@ -128,7 +128,7 @@ test "a lower max-runs moves just the series that have more, and later batches k
 test "a damaged series is moved like any other, and stays damaged" with scenarios {
   with_store("--reserve-days 1", () => {
     add_in_turns()
-    flip_bit("db/pages", each(0, 3 * 4096, 6 * 4096))
+    flip_bit("pages", each(0, 3 * 4096, 6 * 4096))
     expect succeed("set db --max-runs 1").stderr == "saved the settings, made 3 moves\n"
     expect run_command("check db")
       == CommandResult { ..failure(4, "found damage in 1 series"), stdout: "a\n" }

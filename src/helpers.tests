@@ -2,7 +2,14 @@ import io
 import sim
 import time
 import server/scenarios { CommandResult, main_host, run_command, write_file }
+import ./layout { Cells, Span, page_cells }
 import ./main
+
+pub fn span(start: Cells, size: Cells) -> Span { Span { start, size } }
+
+pub fn pages(first: Int, count: Int) -> Span {
+  Span { start: first * page_cells, size: count * page_cells }
+}
 
 // A series' readings are numbered from 0, and there are three a day. Each value is unique to its
 // series and its number, so a reading in the wrong place is noticed.

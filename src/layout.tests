@@ -1,4 +1,4 @@
-fn span(start: Cells, size: Cells) -> Span { Span { start, size } }
+import ./helpers { span }
 
 test "a series goes from a slot through each kind of placement" {
   var layout = Layout.new()

@@ -1,9 +1,8 @@
 import system { FakeDisk }
+import ./helpers { span }
 import ./layout { Transfer }
 
 with Fs, Disk, FileInfo, FileControl = FakeDisk.new()
-
-fn span(start: Cells, size: Cells) -> Span { Span { start, size } }
 
 // Each character stands for a cell that's filled with it.
 fn cells(picture: Str) -> List<u8> {

@@ -1,8 +1,5 @@
+import ./helpers { pages }
 import ./layout { Run }
-
-fn pages(first: Int, count: Int) -> Span {
-  Span { start: first * page_cells, size: count * page_cells }
-}
 
 // Draws a file with a character for each page: `a` is a full page of the series that's growing,
 // `x` belongs to another series and `.` is free.

@@ -1,6 +1,4 @@
-fn pages(first: Int, count: Int) -> Span {
-  Span { start: first * page_cells, size: count * page_cells }
-}
+import ./helpers { pages }
 
 fn run_on(span: Span) -> Run { Run { start: span.start, size: span.size, used: 1 } }
 fn slot(page: Int, index: Int) -> Span { Span { start: page * 256 + index * 32, size: 32 } }

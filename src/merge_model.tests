@@ -110,32 +110,33 @@ table Says  | value: Int? {
   withdraws | none
 }
 
-data Export { cow: Cow, stretch: Stretch, says: Says, is_reversed: Bool }
-data Delivery { exports: List<Export>, may_replace: Bool }
+// One cow's lines for a stretch of time. A delivery is the input of one merge.
+data Excerpt { cow: Cow, stretch: Stretch, says: Says, is_reversed: Bool }
+data Delivery { excerpts: List<Excerpt>, may_replace: Bool }
 
 // Generated lists are mostly too short to turn the clock back and then move it on.
 fn Delivery.draw(edit rng: random.Rng) -> Delivery {
-  exports = List.filled_by(1 + rng.below(3), _ => Export {
+  excerpts = List.filled_by(1 + rng.below(3), _ => Excerpt {
     cow: Cow.all[rng.below(Cow.all.size)],
     stretch: Stretch.all[rng.below(Stretch.all.size)],
     says: Says.all[rng.below(Says.all.size)],
     is_reversed: rng.below(2) == 0,
   })
 
-  Delivery { exports, may_replace: rng.below(4) > 0 }
+  Delivery { excerpts, may_replace: rng.below(4) > 0 }
 }
 
 fn Delivery.lines(self) -> List<Line> {
-  @exports.flat_map(export => {
-    (from, to) = (export.stretch.from, export.stretch.to)
-    value = if @may_replace { export.says.value } else { some(export.says.value else 1) }
+  @excerpts.flat_map(excerpt => {
+    (from, to) = (excerpt.stretch.from, excerpt.stretch.to)
+    value = if @may_replace { excerpt.says.value } else { some(excerpt.says.value else 1) }
     lines = List.filled_by(to - from, i => Line {
-      name: export.cow.name,
+      name: excerpt.cow.name,
       tick: from + i,
       value: value.map(it => it * 1000 + from + i),
     })
 
-    if export.is_reversed { lines.reversed() } else { lines }
+    if excerpt.is_reversed { lines.reversed() } else { lines }
   })
 }
 

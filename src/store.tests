@@ -7,8 +7,8 @@ import ./main
 
 const reads: List<Text> = ["read db a", "read db b", "read db c"]
 
-// Each change is made by its last batch. A batch lists the readings of a, b and c that it ends at.
-table Change     | max_runs: Int | batches: List<(Int, Int, Int)>                  | summary: Str {
+// Each kind is placed by its last batch. A batch lists the readings of a, b and c that it ends at.
+table BatchKind  | max_runs: Int | batches: List<(Int, Int, Int)>                  | summary: Str {
   first_slots    | 2             | [(3, 3, 0)]                                     | "started 2 runs"
   fits           | 2             | [(3, 3, 0), (6, 6, 3)]                          | "started 1 run"
   leaves_slot    | 2             | [(30, 30, 0), (40, 31, 3)]                      | "started 1 run, made 1 move"
@@ -23,25 +23,25 @@ fn input_for(from: (Int, Int, Int), to: (Int, Int, Int)) -> Text {
 }
 
 // Makes a store with all but the last batch, and returns the input for that.
-fn prepare(change: Change) -> Text {
-  _ = succeed("init db --max-runs {change.max_runs} --reserve-days 1")
-  ends = [(0, 0, 0)] + change.batches
+fn prepare(kind: BatchKind) -> Text {
+  _ = succeed("init db --max-runs {kind.max_runs} --reserve-days 1")
+  ends = [(0, 0, 0)] + kind.batches
   last = ends.size - 1
   for i in 1..last { add_lines(input_for(ends[i - 1], ends[i])) }
   input_for(ends[last - 1], ends[last])
 }
 
-test "each change is the one that it's named for" with scenarios {
-  change = each(Change.all)
+test "each kind of batch is placed as its name says" with scenarios {
+  kind = each(BatchKind.all)
   scenarios.run(main.main, autostart: false, () => {
-    expect succeed("add db", prepare(change)).stderr.ends_with("series, {change.summary}\n")
+    expect succeed("add db", prepare(kind)).stderr.ends_with("series, {kind.summary}\n")
   })
 }
 
 test "whatever fails, a batch is stored whole or not at all" with scenarios {
-  change = each(Change.all)
+  kind = each(BatchKind.all)
   scenarios.run(main.main, autostart: false, () => {
-    check_all_or_nothing("add db", input: prepare(change), reads: reads)
+    check_all_or_nothing("add db", input: prepare(kind), reads: reads)
   })
 }
 

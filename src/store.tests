@@ -2,7 +2,9 @@
 import system { FakeDisk }
 import tasks
 import server/scenarios { check_all_or_nothing, check_concurrent, power_loss, run_command }
-import ./helpers { add_lines, db, disk_error, failure, history, lines, run_failing, succeed }
+import ./helpers {
+  add_lines, db, disk_error, failure, history, lines, run_failing, succeed, with_store,
+}
 import ./main
 
 const reads: List<Text> = ["read db a", "read db b", "read db c"]
@@ -22,9 +24,10 @@ fn input_for(from: (Int, Int, Int), to: (Int, Int, Int)) -> Text {
   lines("a", from.0, to.0) + lines("b", from.1, to.1) + lines("c", from.2, to.2)
 }
 
-// Makes a store with all but the last batch, and returns the input for that.
+fn BatchKind.options(self) -> Text { "--max-runs {@max_runs} --reserve-days 1" }
+
+// Adds all but the last batch, and returns the input for that.
 fn prepare(kind: BatchKind) -> Text {
-  _ = succeed("init db --max-runs {kind.max_runs} --reserve-days 1")
   ends = [(0, 0, 0)] + kind.batches
   last = ends.size - 1
   for i in 1..last { add_lines(input_for(ends[i - 1], ends[i])) }
@@ -33,22 +36,21 @@ fn prepare(kind: BatchKind) -> Text {
 
 test "each kind of batch is placed as its name says" with scenarios {
   kind = each(BatchKind.all)
-  scenarios.run(main.main, autostart: false, () => {
+  with_store(kind.options(), () => {
     expect succeed("add db", prepare(kind)).stderr.ends_with("series, {kind.summary}\n")
   })
 }
 
 test "whatever fails, a batch is stored whole or not at all" with scenarios {
   kind = each(BatchKind.all)
-  scenarios.run(main.main, autostart: false, () => {
+  with_store(kind.options(), () => {
     check_all_or_nothing("add db", input: prepare(kind), reads: reads)
   })
 }
 
 test "whatever fails, a batch that takes an idle reservation is stored whole or not at all"
     with scenarios {
-  scenarios.run(main.main, autostart: false, () => {
-    _ = succeed("init db")
+  with_store("", () => {
     add_lines(lines("a", 0, 200))
     check_all_or_nothing("add db", input: lines("b", 400, 500), reads: reads)
   })
@@ -64,8 +66,7 @@ fn add_with_mistakes() -> Text {
 }
 
 test "whatever fails, a merge is stored whole or not at all" with scenarios {
-  scenarios.run(main.main, autostart: false, () => {
-    _ = succeed("init db")
+  with_store("", () => {
     check_all_or_nothing(
       "merge db --replace",
       input: add_with_mistakes(),
@@ -76,8 +77,7 @@ test "whatever fails, a merge is stored whole or not at all" with scenarios {
 
 test "whatever fails, a merge that moves an idle series into its own reservation is whole or absent"
     with scenarios {
-  scenarios.run(main.main, autostart: false, () => {
-    _ = succeed("init db")
+  with_store("", () => {
     add_lines(lines("a", 0, 200))
     add_lines(lines("b", 200, 201))
     add_lines(lines("b", 500, 501))
@@ -88,7 +88,6 @@ test "whatever fails, a merge that moves an idle series into its own reservation
 
 // Gives a and b two runs each, and a page in reserve. The last reading of b is a week before a's.
 fn add_in_two_runs() {
-  _ = succeed("init db")
   add_lines(lines("a", 0, 100) + lines("b", 0, 100))
   add_lines(lines("a", 100, 320) + lines("b", 100, 300))
 }
@@ -100,12 +99,12 @@ test "whatever fails, the store has all of the old settings or all of the new" w
     ("--max-runs 2 --reserve-days 9 --idle-days 5", ""),
     (new_settings, ", made 2 moves, reclaimed 1 page"),
   )
-  scenarios.run(main.main, autostart: false, () => {
+  with_store("", () => {
     add_in_two_runs()
     expect succeed("set db {options}").stderr == "saved the settings{summary}\n"
   })
 
-  scenarios.run(main.main, autostart: false, () => {
+  with_store("", () => {
     add_in_two_runs()
     check_all_or_nothing("set db {options}", reads: reads + ["stats db", "list db"])
   })
@@ -119,7 +118,7 @@ test "a disk error stops set with 3, and it says if the settings may have change
     ("Disk.sync_yielding, 3", unsure),
     ("Disk.sync_yielding, 4", unsure),  // The simulator then cuts the power, to undo the rename.
   )
-  scenarios.run(main.main, autostart: false, () => {
+  with_store("", () => {
     add_in_two_runs()
     before = succeed("stats db")
     expect run_failing("set db {new_settings}", [call]) == failure(3, message)
@@ -144,8 +143,7 @@ fn expect_history(name: Str, before: Int, after: Int, was_acknowledged: Bool) {
 }
 
 test "a move that was cut short isn't harmed by the batch that takes its old page" with scenarios {
-  scenarios.run(main.main, autostart: false, () => {
-    _ = succeed("init db --max-runs 1 --reserve-days 1")
+  with_store("--max-runs 1 --reserve-days 1", () => {
     add_lines(input_for((0, 0, 0), (100, 100, 3)))
     (moved, reused) = simulate(
       () => (
@@ -231,8 +229,7 @@ table Concurrent | arguments: Str | input: Text {
 
 test "two commands at once act as if one ran after the other" with scenarios {
   (first, second) = (each(Concurrent.all), each(Concurrent.all))
-  scenarios.run(main.main, autostart: false, () => {
-    _ = succeed("init db --max-runs 1 --reserve-days 1")
+  with_store("--max-runs 1 --reserve-days 1", () => {
     add_lines(input_for((0, 0, 0), (100, 100, 0)))
     check_concurrent(
       first.arguments,
@@ -253,7 +250,7 @@ test "set and another command at once act as if one ran after the other" with sc
   )
   set = "set db --max-runs 1 --idle-days 5"
   state = reads + ["stats db", "list db"]
-  scenarios.run(main.main, autostart: false, () => {
+  with_store("", () => {
     add_in_two_runs()
     if each(false, true) {
       check_concurrent(set, arguments, reads: state, second_input: input)
@@ -265,7 +262,7 @@ test "set and another command at once act as if one ran after the other" with sc
 
 test "three robots that each change a setting between their batches lose nothing" with scenarios {
   robots = [("a", "--max-runs 1"), ("b", "--reserve-days 2"), ("c", "--idle-days 3")]
-  scenarios.run(main.main, autostart: false, () => {
+  with_store("", () => {
     add_in_two_runs()
     add_lines(lines("b", 300, 320) + lines("c", 0, 320))
     simulate(only: [], () => {
@@ -285,8 +282,7 @@ test "three robots that each change a setting between their batches lose nothing
 
 test "three robots that add at once lose nothing" with scenarios {
   names = ["a", "b", "c"]
-  scenarios.run(main.main, autostart: false, () => {
-    _ = succeed("init db --max-runs 1")
+  with_store("--max-runs 1", () => {
     simulate(only: [], () => {
       _ = tasks.map_index(3, i => {
         add_lines(lines(names[i], 0, 30))
@@ -299,8 +295,7 @@ test "three robots that add at once lose nothing" with scenarios {
 }
 
 test "three robots that merge into one history at once lose nothing" with scenarios {
-  scenarios.run(main.main, autostart: false, () => {
-    _ = succeed("init db")
+  with_store("", () => {
     simulate(only: [], () => {
       _ = tasks.map_index(3, robot => {
         for from in [30 + 10 * robot, 10 * robot] {

@@ -40,51 +40,33 @@ def restore():
     shutil.copytree("base", "db")
 
 
-def kill_repeatedly(command, batch, first, end):
+def kill_repeatedly(arguments, before, after):
+    """Kills a command that takes each series from one range of readings to another.
+
+    Returns what `stats` prints once it has finished.
+    """
     restore()
+    stats_before = run("stats", "db").stdout
     began = time.monotonic()
-    assert "made 20 moves" in run(command, "db", batch).stderr
+    assert "made 20 moves" in run(*arguments).stderr
     duration = time.monotonic() - began
+    stats_after = run("stats", "db").stdout
 
     cut_short = 0
     for _ in range(40):
         restore()
-        adding = subprocess.Popen([PROGRAM, command, "db", batch], stderr=subprocess.DEVNULL)
+        process = subprocess.Popen([PROGRAM, *arguments], stderr=subprocess.DEVNULL)
         time.sleep(rng.uniform(0, duration))
-        adding.kill()
-        if adding.wait() != 0 and f"readings={BEFORE} " in run("list", "db").stdout:
+        process.kill()
+        if process.wait() != 0 and run("stats", "db").stdout == stats_before:
             cut_short += os.path.getsize("db/pages") > os.path.getsize("base/pages")
-            expect_histories(0, BEFORE)
-            run(command, "db", batch)
-        expect_histories(first, end)
+            expect_histories(*before)
+            run(*arguments)
+        assert run("stats", "db").stdout == stats_after
+        expect_histories(*after)
 
-    print(f"{command}: {cut_short} of 40 kills came after the writing had begun, and before the switch")
-
-
-def kill_set_repeatedly():
-    command = [PROGRAM, "set", "db", "--max-runs=1", "--reserve-days=7", "--idle-days=9"]
-    restore()
-    before = run("stats", "db").stdout
-    began = time.monotonic()
-    assert "made 20 moves" in run(*command[1:]).stderr
-    duration = time.monotonic() - began
-    after = run("stats", "db").stdout
-    assert after.startswith("max-runs 1\nreserve-days 7\nidle-days 9\n") and "most-runs 1\n" in after
-
-    cut_short = 0
-    for _ in range(40):
-        restore()
-        setting = subprocess.Popen(command, stderr=subprocess.DEVNULL)
-        time.sleep(rng.uniform(0, duration))
-        setting.kill()
-        if setting.wait() != 0 and run("stats", "db").stdout == before:
-            cut_short += os.path.getsize("db/pages") > os.path.getsize("base/pages")
-            expect_histories(0, AFTER)
-            run(*command[1:])
-        assert run("stats", "db").stdout == after
-        expect_histories(0, AFTER)
-
-    print(f"set: {cut_short} of 40 kills came after the writing had begun, and before the switch")
+    print(f"{arguments[0]}: {cut_short} of 40 kills came after the writing had begun, and before the switch")
+    return stats_after
 
 
 rng = random.Random(1)
@@ -94,9 +76,11 @@ write_batch("late", -300, 0)
 run("init", "base", "--max-runs=1", "--reserve-days=1")
 run("add", "base", "first")
 
-kill_repeatedly("add", "second", 0, AFTER)
-kill_repeatedly("merge", "late", -300, BEFORE)
+kill_repeatedly(["add", "db", "second"], (0, BEFORE), (0, AFTER))
+kill_repeatedly(["merge", "db", "late"], (0, BEFORE), (-300, BEFORE))
 
 run("set", "base", "--max-runs=2")
 run("add", "base", "second")
-kill_set_repeatedly()
+settings = ["--max-runs=1", "--reserve-days=7", "--idle-days=9"]
+stats = kill_repeatedly(["set", "db", *settings], (0, AFTER), (0, AFTER))
+assert stats.startswith("max-runs 1\nreserve-days 7\nidle-days 9\n") and "most-runs 1\n" in stats

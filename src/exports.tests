@@ -9,29 +9,22 @@ fn milking(day: Int, value: Str) -> Text {
   List.filled_by(300, i => "cow-{1000 + i} 2026-01-0{day}T06:00:00Z {value}\n").join("")
 }
 
-test "an export that's overwritten while it's read isn't stored as a mixture" with scenarios {
-  with_store("", () => {
-    write_file("in", milking(1, "11.25"))
-    _ = run_disturbed("add db in", each(1..=12), () => write_file("in", milking(2, "29.75")))
-    found = run_command("read db cow-1113").stdout
-    expect found is "" | "2026-01-01T06:00:00Z 11.25\n" | "2026-01-02T06:00:00Z 29.75\n"
-  })
+// What may become of January 1's export, which was last modified at time 1. With no new time, it
+// gets the one that the disk gives it.
+table Rewrite     | contents: Text                            | modified: Int? {
+  overwritten     | milking(2, "29.75")                       | 2
+  overwritten_now | milking(2, "29.75")                       | none
+  misaligned      | " " + milking(2, "29.75")[..10_499]       | 2
+  touched         | milking(1, "11.25")                       | 2
+  backdated       | milking(2, "29.75")                       | 0
+  grown           | milking(1, "11.25") + milking(2, "29.75") | 1
+  cut             | milking(1, "11.25")[..7000]               | 1
+  emptied         | ""                                        | 1
 }
 
-// What may become of January 1's export, which was last modified at time 1.
-table Rewrite | contents: Text                            | modified: Int {
-  overwritten | milking(2, "29.75")                       | 2
-  misaligned  | " " + milking(2, "29.75")[..10_499]       | 2
-  touched     | milking(1, "11.25")                       | 2
-  backdated   | milking(2, "29.75")                       | 0
-  grown       | milking(1, "11.25") + milking(2, "29.75") | 1
-  cut         | milking(1, "11.25")[..7000]               | 1
-  emptied     | ""                                        | 1
-}
-
-fn write_export(path: Str, contents: Str, modified: Int) {
+fn write_export(path: Str, contents: Str, modified: Int?) {
   write_file(path, contents)
-  time = FileTime.from_seconds(modified)
+  time = FileTime.from_seconds(modified else return)
   on_disk(() => file_details.set_times("./{path}", time, time))
 }
 
@@ -59,9 +52,13 @@ test "wherever an export changes, one version is taken whole or it's refused as 
       (failure(3, "the input changed while it was read, so nothing was stored"), store_files("db"))
     start_again()
     as_it_was = (run_command(command), store_files("db"))
+    expect succeed("read db cow-1113").stdout == "2026-01-01T06:00:00Z 11.25\n"
     start_again()
     rewrite.carry_out(is_moved_in)
     as_it_became = (run_command(command), store_files("db"))
+    if rewrite.contents == milking(2, "29.75") {
+      expect succeed("read db cow-1113").stdout == "2026-01-02T06:00:00Z 29.75\n"
+    }
 
     // The change comes before the export is read, then while it is, and then afterward.
     var outcomes = List<Outcome>()

@@ -3,26 +3,7 @@ import file_details
 import io
 import server/scenarios { main_host, run_command, write_file }
 import ./helpers {
-  StoreFiles, add_lines, failure, history, lines, on_disk, run_disturbed, store_files, succeed,
-  with_store,
-}
-
-test "a store that's restored during a batch keeps its readings" with scenarios {
-  with_store("", () => {
-    add_lines(lines("bella", 0, 1))
-    _ = succeed("init new")
-    _ = succeed("add new", lines("daisy", 0, 1))
-    write_file("in", lines("bella", 1, 2))
-    added = run_disturbed("add db in", each(1..=30), () => on_disk(() => {
-      io.rename("db", "old")
-      io.rename("new", "db")
-    })) else return
-
-    expect run_command("read db daisy").stdout == history("daisy", 1)
-    expect added.exit_code == 0
-    expect run_command("read old bella").stdout == history("bella", 2)
-      or run_command("read db bella").stdout == lines("bella", 1, 2).replace("bella ", "")
-  })
+  StoreFiles, failure, history, lines, on_disk, run_disturbed, store_files, succeed, with_store,
 }
 
 // Returns none if the folder has neither of a store's files.
@@ -56,7 +37,7 @@ fn store_with(other: Str, count: Int) -> StoreFiles {
 const writers: List<Text> = ["add db late", "merge db early", "set db --max-runs 1"]
 
 fn write_exports() {
-  write_file("late", lines("a", 600, 610))
+  write_file("late", lines("a", 600, 610) + lines("b", 1, 2))
   write_file("early", lines("a", -2, 0))
 }
 
@@ -90,10 +71,18 @@ test "wherever its store is replaced, a command does its whole job on one and sp
     write_exports()
     first = if command == "init db" { none } else { some(store_with("b", 1)) }
     second = store_with("c", 300)
+
+    // These are the two right outcomes. Only the first store has `b`, and only the second has `c`.
     lay_out("db", first)
-    (on_first, first_after) = (run_command(command), store_files("db"))
+    (on_first, first_after) = (succeed(command), store_files("db"))
+    if command == "add db late" { expect succeed("read db b").stdout == history("b", 2) }
     lay_out("db", second)
     (on_second, second_after) = (run_command(command), store_files("db"))
+    expect on_second.exit_code == if command == "init db" { 1 } else { 0 }
+    expect succeed("read db c").stdout == history("c", 300)
+    if command == "add db late" {
+      expect succeed("read db b").stdout == lines("b", 1, 2).replace("b ", "")
+    }
 
     is_gone = restore == :removes
     for n in 1..1000 {
@@ -117,17 +106,6 @@ fn link_snapshot() {
   })
 }
 
-test "changing a snapshot that was made by hard links doesn't damage the live store"
-    with scenarios {
-  with_store("", () => {
-    add_lines(lines("a", 0, 1) + lines("b", 0, 1) + lines("c", 0, 1))
-    link_snapshot()
-    _ = run_command("add db", input: List.filled_by(20, i => lines("cow-{i}", 0, 1)).join(""))
-    _ = run_command("set bak --idle-days 75")
-    expect run_command("check db").stdout == ""
-  })
-}
-
 const linked = failure(
   3,
   "the file of pages has another hard link, so nothing was changed; "
@@ -138,10 +116,11 @@ test "stores that share their pages can be read but not changed, until one is go
   (used, other) = each(("db", "bak"), ("bak", "db"))
 
   // The last three would do little or nothing, or be refused for another reason.
-  command = each(writers + ["set db --idle-days 9", "merge db", "add db early"])
+  command = each(writers + ["add db newcomers", "set db --idle-days 9", "merge db", "add db early"])
   readers = ["read db a", "list db", "stats db", "check db", "init db"]
   with_store("", () => {
     write_exports()
+    write_file("newcomers", List.filled_by(20, i => lines("cow-{i}", 0, 1)).join(""))
     files = store_with("b", 1)
     lay_out("db", files)
     answers = readers.map(reader => run_command(reader))
@@ -150,6 +129,7 @@ test "stores that share their pages can be read but not changed, until one is go
     expect run_command(command.replace(" db", " {used}")) == linked
     expect readers.map(reader => run_command(reader.replace(" db", " {used}"))) == answers
     expect store_files("db") == files and store_files("bak") == files
+    expect succeed("check db").stdout == ""
 
     on_disk(() => io.remove_tree("./{other}"))
     expect run_command(command.replace(" db", " {used}"))

@@ -32,10 +32,21 @@ There are none.
   to be finite. Negative zero prints as 0.
 - A name is one word of UTF-8 with no control characters, and case matters. One that begins with `-`
   is read by `read STORE -- NAME`.
-- A series that's already stored under a name with an invisible character is listed, read and checked,
-  but its new lines are refused.
+- A line is refused if its name has one of the invisible characters U+00AD, U+200B, U+2060 or U+FEFF,
+  though a series that's already stored under such a name is listed, read and checked. The joiners
+  U+200C and U+200D are allowed.
 - Blank lines are skipped, and so is a byte-order mark at the start of any line.
 - Without `--replace`, a `-` that's more than a day ahead is refused for its time, as a value is.
+
+**Exports that change**
+- A file on standard input is watched like one that's named. Besides those in README.md, these changes
+  can't be seen:
+  - one that keeps the size, and either puts the time back or comes within one tick of the disk's clock
+    of the write before it (a few milliseconds, or 2 s on FAT);
+  - a write that was already under way, one through a memory mapping, or one from another machine that
+    a network disk hasn't yet reported;
+  - on a machine with no `/dev/stdin`, a change to standard input that was partly read beforehand, or
+    that's open for writing too.
 
 **Merging**
 - A merge leaves the store just as it would without its skipped lines, and just as `add` would if that
@@ -68,23 +79,25 @@ There are none.
   of its last page.
 - A slot counts as a run. A series whose first batch is larger than a slot skips the shared page.
 - Recent pace is measured over the 30 to 60 days up to the series' own last reading, silent days too.
-  It goes by the history as it now stands.
-- A gap suits a new run if it holds the readings and at least half of the reservation, so the file can
-  grow while it has smaller gaps. An active series that `set` moves takes its whole reservation along,
-  so only a gap that holds all of it suits.
+  It goes by the history as it now stands. A reservation at most doubles the series.
+- A new run takes the smallest gap that holds its readings and its reservation. Failing that, one with
+  half of the reservation suits, so the file can grow while it has smaller gaps. An active series that
+  `set` moves takes its whole reservation along, so only a gap that holds all of it suits.
 - A series that a merge rewrites goes to one run, or to a slot if it fits in one.
 - Room that a moved or emptied series leaves is free from the next batch on.
 
 **Damage and failures**
 - A damaged series can't be read, but it takes readings after its last and is moved like any other. It
-  stays damaged, and the others aren't affected.
+  stays damaged, and the others aren't affected. A merge with any line at or before that reading is
+  refused with 4.
+- `check` counts damaged and unreadable series separately, on standard error. It exits with 4 if it
+  found any damage, and otherwise with 3 if the disk refused a series or the size of the file of pages.
 - If the file of pages has been cut short, no batch is stored and no setting is changed. If it's
   missing, the whole store is damaged.
 - A disk that garbles a whole page when the power fails can damage up to eight series that share it.
   That's reported, and not survived.
 - A read that the disk refuses isn't counted as damage. It stops the command with 3, except that
-  `check` goes on once the store is open. If the size of the file of pages is refused, `check` still
-  names the series that it found, and exits with 3 unless one of them is damaged.
+  `check` goes on once the store is open.
 - If a command is killed, or says that its change may or may not be stored, run it again, and do that
   before any later batch. If a batch is there already, `add` refuses it and `merge` skips it.
 
@@ -95,7 +108,8 @@ There are none.
 - Another hard link to the file of pages is refused even if the command would have changed nothing. A
   command that has already passed that check finishes, and leaves the new link's store intact. A link
   to the catalog alone is allowed.
-- `add` and `merge` open the store once they've read their input. A command that can't finish because
-  the folder has been removed exits with 3.
+- A command stays with the folder that `STORE` led to when it opened the store, and `add` and `merge`
+  open it once they've read their input. If it can't finish because that folder has been removed, it
+  exits with 3.
 - Commands that are waiting together may run in any order. They act one at a time, and each sees all
   that was acknowledged before it started. Arriving readers can't hold off a batch or a `set` for ever.

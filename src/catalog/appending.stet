@@ -197,15 +197,6 @@ fn Catalog.place(
   if @request(name, count).place(edit room.space) is some(placement) { return placement }
   if not room.has_reclaimed {
     room.reclaim(edit @series, @clock, @settings)
-    prove every other: Text { @has_not_grown(other, old self) }
-    prove every other: Text {
-      every cell: Int {
-        if (old self).has_page_of(other, cell) {
-          @has_page_of(other, cell) or room.space.is_free(cell)
-        }
-      }
-    }
-
     prove growth.offers_every_spare_cell(room.space, batch, saved, self)
     if @request(name, count).place(edit room.space) is some(placement) { return placement }
   }

@@ -143,30 +143,31 @@ src/catalog.stet to decide what goes where. NOTES.md has the detailed rules.
   exactly when one of its readings isn't after its series' last.
 - After `merge`, every series is in order, and has exactly the readings that the lines give and its old
   ones that they don't mention. Without `--replace` it has all of its old ones. Merging the same lines
-  again rewrites nothing.
+  again neither appends to a series nor rewrites one.
 - After `set`, every series has just the readings that it had, and the settings are all saved in one
   step.
 - After any of the three, an intact series is still intact, and a damaged one is still damaged.
 - A read fetches a series' readings in order, and counts the jumps that it made. Once the store is
-  open, `check` tries every series, and names just those that didn't read back intact.
+  open, `check` tries every series, and unless its output is lost, it names just those that didn't
+  read back intact.
 - No series has more runs than the store allows.
 - If the file grows, no idle series is left with an empty page. A batch makes it grow only for a
   series that no free slot, extension or gap suits.
 - A command reaches a store's files only through the one folder that it opened, and changes `pages`
   only after seeing that it has no other hard link.
-- A line without its newline adds nothing to a batch, and a withdrawal is never refused for being in
-  the future.
+- A line that reaches the parser without its newline adds nothing to a batch, and a withdrawal is never
+  refused for being in the future.
 
 The proofs about readings begin at the parsed batch and end at the bytes that are read. Those about a
 merge are for a series that was in order and ended when the catalog said, and for values that aren't
 NaN. They all assume that the files hold what was written, that nothing else changes or replaces them
 during a command, that a sync is durable, and that the catalog is replaced whole.
 
-Two things are checked on every call. Before anything is written, an audit makes sure that no write
-lands on a reading or on another write, and that no two runs overlap. It stops a bad plan with a panic,
-and it's only tested that a valid change passes it. Before the catalog or a series is used, it has to
-match its checksum, which misses about one random change in four billion. It's proved that neither
-check is skipped.
+Two things are checked on every call, and it's proved that neither check is skipped. Before a change is
+written, an audit makes sure that no write lands on a reading or on another write, and that no two runs
+overlap. The proofs rely on that. It stops a bad plan with a panic, so it's only tested that a valid
+change gets through. The catalog has to match its checksum whenever it's loaded, and so does a series
+before it's printed or a merge rewrites it. A checksum misses about one random change in four billion.
 
 The rest is only tested, by `stet test --scripts`:
 - The tests try a kill, a power cut and a disk error at each file operation, on a simulated disk. They
